@@ -1,0 +1,69 @@
+// A recipe is a whole number of scoops from each can, and always fits in the bucket.
+import ./color { Color }
+import ./pigment { Can }
+
+// How many scoops the bucket holds.
+pub const capacity = 24
+
+pub type Scoops = Int where 0 <= it <= capacity
+
+pub data Recipe {
+  white: Scoops = 0,
+  yellow: Scoops = 0,
+  red: Scoops = 0,
+  blue: Scoops = 0,
+  black: Scoops = 0,
+} where white + yellow + red + blue + black <= capacity
+
+pub fn Recipe.total(self) -> Scoops { @white + @yellow + @red + @blue + @black }
+
+pub fn Recipe.scoops_of(self, can: Can) -> Scoops {
+  match can {
+    :white => @white
+    :yellow => @yellow
+    :red => @red
+    :blue => @blue
+    :black => @black
+  }
+}
+
+pub fn Recipe.cans(self) -> List<Can> { Can.all.filter(can => @scoops_of(can) > 0) }
+
+pub fn Recipe.color(self) -> Color { pigment.blend(can => F64(@scoops_of(can))) }
+
+pub fn Recipe.has_room_for(self, more: Recipe) -> Bool { @total() + more.total() <= capacity }
+
+pub fn Recipe.plus(self, more: Recipe) -> Recipe {
+  require @has_room_for(more)
+  claim every can: Can {
+    result.scoops_of(can) == @scoops_of(can) + more.scoops_of(can)
+  }
+
+  Recipe {
+    white: @white + more.white,
+    yellow: @yellow + more.yellow,
+    red: @red + more.red,
+    blue: @blue + more.blue,
+    black: @black + more.black,
+  }
+}
+
+// The recipe that these scoops add up to.
+pub fn tally(scoops: [Can]) -> Recipe {
+  require scoops.size <= capacity
+  claim every can: Can { result.scoops_of(can) == scoops.count(scoop => scoop == can) }
+  claim result.total() == scoops.size
+
+  Recipe {
+    white: scoops.count(scoop => scoop == :white),
+    yellow: scoops.count(scoop => scoop == :yellow),
+    red: scoops.count(scoop => scoop == :red),
+    blue: scoops.count(scoop => scoop == :blue),
+    black: scoops.count(scoop => scoop == :black),
+  }
+}
+
+pub proof fn order_never_changes_the_color(start: Recipe, scoops: [Can], shuffled: [Can]) {
+  require is_permutation(scoops, shuffled), start.total() + scoops.size <= capacity
+  claim start.plus(tally(scoops)).color() == start.plus(tally(shuffled)).color()
+}
