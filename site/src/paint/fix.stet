@@ -1,0 +1,71 @@
+// Paint never comes back out of a bucket, so the only way to mend one is to add more.
+import ./color { Color }
+import ./recipe { Recipe, Scoops, capacity }
+
+// Whether adding `more` to the bucket makes a match without overflowing it.
+pub fn is_fix(more: Recipe, bucket: Recipe, target: Color) -> Bool {
+  bucket.has_room_for(more) and bucket.plus(more).color().matches(target)
+}
+
+// The fewest scoops that make the bucket match, or none if it's past saving.
+pub fn shortest(bucket: Recipe, target: Color) -> Recipe? {
+  claim if result is some(more) { is_fix(more, bucket, target) }
+
+  // Nobody is told to dump a bucket that could be saved, or to use more paint than it takes.
+  claim every other: Recipe {
+    if is_fix(other, bucket, target) { result is some(more) and more.total() <= other.total() }
+  }
+
+  for size in 0..=capacity - bucket.total() {
+    invariant every other: Recipe { other.total() >= size or not is_fix(other, bucket, target) }
+
+    fixes = recipes_of(size).filter(more => is_fix(more, bucket, target))
+    closest = fixes.min_by(more => bucket.plus(more).color().squared_distance(target))
+    if closest is some(more) { return more }
+  }
+
+  none
+}
+
+// Every recipe that has just this many scoops.
+fn recipes_of(size: Scoops) -> List<Recipe> {
+  claim every other: Recipe { result.has(other) == (other.total() == size) }
+
+  var found = List<Recipe>()
+  for white in 0..=size {
+    invariant has_all_before(found, size, white, 0, 0, 0)
+
+    for yellow in 0..=size - white {
+      invariant has_all_before(found, size, white, yellow, 0, 0)
+
+      for red in 0..=size - white - yellow {
+        invariant has_all_before(found, size, white, yellow, red, 0)
+
+        rest = size - white - yellow - red
+        for blue in 0..=rest {
+          invariant has_all_before(found, size, white, yellow, red, blue)
+
+          found.push(Recipe { white, yellow, red, blue, black: rest - blue })
+        }
+      }
+    }
+  }
+
+  found
+}
+
+// Whether `found` has just the recipes of this size that sort before these four counts.
+spec fn has_all_before(
+  found: [Recipe],
+  size: Int,
+  white: Int,
+  yellow: Int,
+  red: Int,
+  blue: Int,
+) -> Bool {
+  every other: Recipe {
+    found.has(other)
+      == (other.total() == size
+        and (other.white, other.yellow, other.red, other.blue) < (white, yellow, red, blue))
+  }
+}

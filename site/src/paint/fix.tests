@@ -1,0 +1,20 @@
+const leaf_green = Recipe { yellow: 3, blue: 1 }
+
+test "a bucket that matches needs nothing" {
+  expect shortest(leaf_green, leaf_green.color()) == Recipe {}
+}
+
+test "the shortest fix needn't lead to the target's own recipe" {
+  // Four scoops of yellow would be exact, but one of white gets within 2.33 points.
+  expect shortest(Recipe { yellow: 2, blue: 2 }, leaf_green.color()) == Recipe { white: 1 }
+}
+
+test "the last scoop of room can save a bucket" {
+  target = Recipe { white: 23, red: 1 }.color()
+  expect shortest(Recipe { white: 23 }, target) == Recipe { red: 1 }
+  expect shortest(Recipe { white: 24 }, target) is none
+}
+
+test "one scoop of black ruins a clear yellow" {
+  expect shortest(Recipe { black: 1 }, Recipe { yellow: 1 }.color()) is none
+}
