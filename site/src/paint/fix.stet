@@ -28,7 +28,7 @@ pub fn shortest(bucket: Recipe, target: Color) -> Recipe? {
 }
 
 // Every recipe that has just this many scoops.
-fn recipes_of(size: Scoops) -> List<Recipe> {
+pub fn recipes_of(size: Scoops) -> List<Recipe> {
   claim every other: Recipe { result.has(other) == (other.total() == size) }
 
   var found = List<Recipe>()

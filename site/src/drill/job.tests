@@ -1,0 +1,26 @@
+import ../paint/color { Color }
+
+const coral = Color { lightness: 680, a: 140, b: 90 }
+const slate = Target { recipe: Recipe { white: 6, blue: 2, black: 1 }, surround: coral }
+
+test "a fresh job starts empty, and its answer is the target's recipe" {
+  job = Job.fresh(slate)
+  expect job.start == Recipe {} and job.answer == slate.recipe
+}
+
+test "a rescue is half finished, plainly off, and can be saved with room to spare" {
+  job = Job.rescue(slate, each(Fault.all), each(1..4)) else panic("there's no rescue")
+  expect 6 <= job.start.total() <= 12
+  expect slate.miss(job.start).points() >= 5.0
+  expect slate.accepts(job.start.plus(job.answer))
+  expect job.start.total() + job.answer.total() <= 22
+}
+
+test "different seeds give different buckets" {
+  expect Job.rescue(slate, :blue, 1) != Job.rescue(slate, :blue, 2)
+}
+
+test "there's no rescue where the fault couldn't be mended" {
+  lemon = Target { recipe: Recipe { white: 1, yellow: 3 }, surround: coral }
+  expect Job.rescue(lemon, :black, 1) is none
+}
