@@ -1,0 +1,137 @@
+// A round is a painter's work on one job, from the first scoop to the coat that stays on the wall.
+import ../paint/pigment { Can }
+import ../paint/recipe { Recipe, capacity, tally }
+import ./fault { Fault, faults_in }
+import ./job { Job }
+
+// After a call that `missed`, the painter can go back to mixing, or have the coat `left` as it is.
+pub type Stage = mixing | missed | matched | left
+
+pub type Attempt = called(Recipe) | dumped(Recipe)
+
+pub type Round {
+  pub readonly job: Job,
+  pub readonly added: List<Can> = [],
+  pub readonly attempts: List<Attempt> = [],
+  pub readonly stage: Stage = :mixing,
+} where job.start.total() + added.size <= capacity
+  // A verdict is always true of the paint that's in the bucket now.
+  claim if @stage != :mixing {
+    (@stage == :matched) == @job.target.accepts(@job.start.plus(tally(@added)))
+  }
+
+pub fn Round.new(job: Job) -> Round { Round { job } }
+
+// All that's in the bucket.
+pub fn Round.mix(self) -> Recipe { @job.start.plus(tally(@added)) }
+
+pub fn Round.room(self) -> Int { capacity - @job.start.total() - @added.size }
+
+pub fn Round.is_over(self) -> Bool { @stage is :matched | :left }
+
+pub fn Round.is_untouched(self) -> Bool { @added.is_empty() and @attempts.is_empty() }
+
+pub fn Round.can_scoop(self) -> Bool { not @is_over() and @room() > 0 }
+
+pub fn Round.can_call(self) -> Bool { @stage == :mixing and not @added.is_empty() }
+
+pub fn Round.can_dump(self) -> Bool { not @is_over() and not @added.is_empty() }
+
+pub fn Round.scoop(edit self, can: Can) {
+  claim @job == old @job
+  claim if old @is_over() or old @mix().total() == capacity {
+    identical(self, old self)
+  } else {
+    @added == old @added + [can] and @stage == :mixing
+  }
+
+  if not @can_scoop() { return }
+  self = Round { ..self, added: @added + [can], stage: :mixing }
+}
+
+// The painter says that the bucket matches.
+pub fn Round.call(edit self) {
+  claim @job == old @job and @added == old @added
+  claim if old @can_call() {
+    @stage == if @mix().color().matches(@job.target.color()) { :matched } else { :missed }
+  } else {
+    identical(self, old self)
+  }
+
+  if not @can_call() { return }
+  mix = @mix()
+  @stage = if @job.target.accepts(mix) { :matched } else { :missed }
+  @attempts.push(:called(mix))
+}
+
+// Throws the paint away, and starts again from the bucket that was handed over.
+pub fn Round.dump(edit self) {
+  // However badly it has gone, the painter can get back to a bucket that can be saved.
+  claim if not old @is_over() { @mix() == @job.start and not @is_over() }
+  claim @job == old @job
+
+  if not @can_dump() { return }
+  self = Round { job: @job, attempts: @attempts + [:dumped(@mix())] }
+}
+
+// Gives up after a miss, and leaves that coat on the wall.
+pub fn Round.leave(edit self) {
+  if @stage == :missed { @stage = :left }
+}
+
+pub fn Round.calls(self) -> List<Recipe> {
+  @attempts.filter_map(attempt => if attempt is :called(mix) { some(mix) } else { none })
+}
+
+pub fn Round.scoops_dumped(self) -> Int {
+  @attempts.sum(attempt => if attempt is :dumped(mix) { mix.total() } else { 0 })
+}
+
+// How many points off the bucket was after each of the painter's scoops.
+pub fn Round.trail(self) -> List<F64> {
+  List.filled_by(
+    @added.size,
+    at => @job.target.miss(@job.start.plus(tally(@added[..at + 1]))).points(),
+  )
+}
+
+// The faults that the painter showed by their own eye, which is up to their first call. After that
+// they're following the page's advice.
+pub fn Round.slips(self) -> List<Fault> {
+  var shown = List<Fault>()
+  for attempt in @attempts {
+    match attempt {
+      :dumped(mix) => shown += @faults_behind_dump(mix)
+      :called(mix) => {
+        shown += faults_in(mix, @job.target)
+        break
+      }
+    }
+  }
+
+  Fault.all.filter(fault => shown.has(fault) and (@job.fault is none or @job.fault == fault))
+}
+
+// Dumping a rescue bucket shows only the fault that it came with, and dumping a single scoop shows
+// only a slip of the hand. Nobody who dumps a bucket has been fooled into thinking that it matches.
+fn Round.faults_behind_dump(self, mix: Recipe) -> List<Fault> {
+  if @job.fault is not none or mix.total() == 1 { return [] }
+  faults_in(mix, @job.target).filter(fault => fault != :surround)
+}
+
+// Whoever scoops the page's answer into the bucket that they were handed, in any order, has a
+// match.
+pub fn played(job: Job, scoops: [Can]) -> Round {
+  require 1 <= scoops.size <= capacity - job.start.total()
+  claim if tally(scoops) == job.answer { result.stage == :matched }
+
+  var round = Round(job)
+  for at, can in scoops {
+    invariant round.job == job and round.added == scoops[..at] and round.stage == :mixing
+
+    round.scoop(can)
+  }
+
+  round.call()
+  round
+}

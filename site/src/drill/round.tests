@@ -1,0 +1,82 @@
+import ../paint/color { Color }
+import ./fault { bench }
+import ./target { Target }
+
+const leaf = Target { recipe: Recipe { yellow: 3, blue: 1 }, surround: bench }
+
+fn Round.scoop_all(edit self, scoops: [Can]) {
+  for can in scoops { @scoop(can) }
+}
+
+test "a different recipe passes if its color is close enough" {
+  expect played(Job.fresh(leaf), [:white, :yellow, :blue, :yellow, :blue]).stage == :matched
+}
+
+test "a miss can be mended, and calling it twice counts once" {
+  var round = played(Job.fresh(leaf), [:yellow, :blue])
+  round.call()
+  expect round.stage == :missed and round.calls().size == 1
+  round.scoop_all([:yellow, :yellow])
+  round.call()
+  expect round.stage == :matched and round.calls().size == 2
+  expect round.slips() == [:blue]
+}
+
+test "only a coat that has just missed can be left" {
+  var round = played(Job.fresh(leaf), [:yellow])
+  round.scoop(:red)
+  round.leave()
+  expect round.stage == :mixing
+  round.call()
+  round.leave()
+  expect round.stage == :left
+}
+
+test "a dump before the first call is evidence, and anything after that call isn't" {
+  var round = Round(Job.fresh(leaf))
+  round.scoop_all([:yellow, :yellow, :black])
+  round.dump()
+  round.scoop(:yellow)
+  round.call()
+  round.scoop_all([:blue, :blue, :blue])
+  round.call()
+  round.dump()
+  expect round.slips() == [:black]
+  expect round.scoops_dumped() == 7
+}
+
+test "dumping one stray scoop wastes it, but isn't a habit" {
+  var round = Round(Job.fresh(leaf))
+  round.scoop(:black)
+  round.dump()
+  round.dump()
+  expect round.slips().is_empty() and round.scoops_dumped() == 1
+}
+
+test "the surround is blamed for a call, but not for a dump" {
+  night = Color { lightness: 250, a: 0, b: 0 }
+  job = Job.fresh(Target { recipe: Recipe { white: 2, black: 1 }, surround: night })
+  too_light: List<Can> = [:white, :white, :white, :black]
+  expect played(job, too_light).slips() == [:surround]
+
+  var round = Round(job)
+  round.scoop_all(too_light)
+  round.dump()
+  expect round.slips().is_empty()
+}
+
+test "a rescue is judged only on its own fault, and only by a call" {
+  job = Job.rescue(leaf, :blue, 1) else panic("there's no rescue")
+  expect played(job, [:blue]).slips() == [:blue]
+  expect played(job, [:black, :black, :black]).slips().is_empty()
+
+  var round = Round(job)
+  round.scoop(:blue)
+  round.dump()
+  expect round.slips().is_empty() and round.scoops_dumped() == job.start.total() + 1
+}
+
+test "the trail has the miss after each scoop" {
+  trail = played(Job.fresh(leaf), [:yellow, :yellow, :blue, :yellow]).trail()
+  expect trail.map(points => points.round_to(1)) == [27.0, 27.0, 3.4, 0.0]
+}
