@@ -1,4 +1,5 @@
 // Colors as the eye sees them, and when two of them count as the same.
+import colors
 
 // Two colors match if they're no farther apart than this. Side by side, that's a seam that you have
 // to look for.
@@ -57,3 +58,8 @@ pub fn Color.strength(self) -> F64 { F64(@a).hypot(F64(@b)) }
 
 // The color's angle on the color wheel, in degrees. Red is near 25, and blue is near 255.
 pub fn Color.hue(self) -> F64 { F64(@b).atan2(F64(@a)).to_degrees().floor_mod(360.0) }
+
+// The color as a style sheet takes it.
+pub fn Color.rgb(self) -> colors.Color {
+  colors.oklab(F64(@lightness) / 1000.0, F64(@a) / 1000.0, F64(@b) / 1000.0)
+}

@@ -1,0 +1,15 @@
+.picture { display: block; width: 100%; border-radius: var(--radius); }
+
+.line { fill: none; stroke-linecap: round; stroke-linejoin: round; }
+.mortar { stroke: black; opacity: 0.07; }
+
+.chalk { fill: none; stroke: white; stroke-width: 1; stroke-dasharray: 3 2; opacity: 0.75; }
+.chalk.on-light { stroke: #4a4038; }
+
+@media (prefers-reduced-motion: no-preference) {
+  .today { animation: brush-on 0.45s ease-out; }
+}
+
+@keyframes brush-on {
+  from { opacity: 0; }
+}
