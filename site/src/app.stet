@@ -1,9 +1,9 @@
-import ./drill/wall { Wall }
-import ./views/picture { Picture }
+import ./painter
+import ./views/mixing { Mixing }
 
 view Page() {
-  <main class="page">
-    <h1>"Mixing to Match the Wall"</h1>
-    <Picture wall={Wall {}}/>
-  </main>
+  <div class="page">
+    <header class="masthead"><h1>"Mixing to Match the Wall"</h1></header>
+    <main><Mixing progress={painter.current}/></main>
+  </div>
 }

@@ -1,8 +1,46 @@
 import test_tabs { css, open_tab }
+import ./steps { call, fill_of, scoop, text_of }
 
 with test_tabs
 
-test "the wall starts with six patches, each half painted" {
+test "the page opens on six half-painted patches and an empty bucket" {
   tab = open_tab("/")
   expect tab.count(css(".yesterday")) == 6 and tab.count(css(".chalk")) == 6
+  expect tab.is_visible("Match the sun") and tab.is_visible("0 of 24 scoops")
+  expect tab.is_disabled("It matches") and tab.is_disabled("Dump it")
+}
+
+test "the bucket shows the mixture, in whatever order it was scooped" {
+  tab = open_tab("/")
+  scoop(tab, each("yyyb", "byyy", "ybyy"))
+  expect fill_of(tab, ".paint") == "#579d2bff"
+  expect text_of(tab, ".can .count") == "3 | 1" and tab.is_visible("4 of 24 scoops")
+  expect tab.count(css(".slots .filled")) == 4
+}
+
+test "a match stays on the wall, and the next patch starts empty" {
+  tab = open_tab("/")
+  call(tab, "yyyyyr")
+  expect tab.is_disabled("Add red")
+  tab.click("Next patch")
+  expect fill_of(tab, "[data-motif=sun] .today") == fill_of(tab, "[data-motif=sun] .yesterday")
+  expect tab.is_visible("Match the whale") and tab.is_visible("0 of 24 scoops")
+  expect tab.is_visible("The Harbor · 1 of 6 patches painted")
+}
+
+test "a miss is on the wall only until the next scoop" {
+  tab = open_tab("/")
+  call(tab, "yyyb")
+  expect fill_of(tab, "[data-motif=sun] .today") == "#579d2bff"
+  expect tab.is_disabled("It matches")
+  scoop(tab, "r")
+  expect tab.count(css(".today")) == 0
+}
+
+test "a full bucket takes no more until it's dumped" {
+  tab = open_tab("/")
+  scoop(tab, "w".repeat(24))
+  expect tab.is_disabled("Add red") and not tab.is_disabled("It matches")
+  tab.click("Dump it")
+  expect tab.is_visible("0 of 24 scoops") and not tab.is_disabled("Add red")
 }

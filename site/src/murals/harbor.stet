@@ -25,8 +25,8 @@ pub const harbor = Mural {
     stroke(cream, :line(5), "M40 30h0M230 26h0M292 40h0M30 150h0M206 166h0M130 20h0M110 176h0"),
     stroke(teal, :fill, "M0 285H960V480H0Z"),
     stroke(cream, :line(6), "M550 302h160M580 322h100M610 342h40"),
-    stroke(foam, :line(5), "M790 312q12-12 24 0t24 0t24 0M262 310q12-12 24 0t24 0"),
-    stroke(navy, :fill, "M470 480C530 470 540 384 620 376S720 340 790 342S900 352 960 322V480Z"),
+    stroke(foam, :line(5), "M790 306q12-12 24 0t24 0t24 0M262 310q12-12 24 0t24 0"),
+    stroke(navy, :fill, "M470 480C530 470 540 384 620 370S710 326 780 328S900 340 960 316V480Z"),
     stroke(teal, :line(5), "M574 446q12-12 24 0t24 0t24 0M874 450q12-12 24 0t24 0"),
     stroke(cream, :fill, "M43 250 51 180H71L79 260Z"),
     stroke(coral, :fill, "M49 198H73L75 214H47ZM46 166 61 152 76 166Z"),
@@ -36,7 +36,7 @@ pub const harbor = Mural {
   ],
   patches: [
     patch(:sun, (630.0, 198.0, 156.0), cream, Recipe { yellow: 5, red: 1 }),
-    patch(:whale, (770.0, 404.0, 164.0), navy, Recipe { white: 5, blue: 2 }),
+    patch(:whale, (776.0, 392.0, 144.0), navy, Recipe { white: 5, blue: 2 }),
     patch(:tree, (116.0, 342.0, 156.0), plum, Recipe { white: 2, yellow: 4, blue: 1 }),
     patch(:boat, (412.0, 376.0, 150.0), teal, Recipe { white: 5, yellow: 3, red: 1 }),
     patch(:cloud, (140.0, 96.0, 170.0), dusk, Recipe { white: 7, red: 2, blue: 1 }),

@@ -10,6 +10,8 @@ pub const patch_count = 6
 
 pub type PatchNumber = Int where 0 <= it < patch_count
 
+pub const all_patches: [PatchNumber; patch_count] = [0, 1, 2, 3, 4, 5]
+
 pub type Brush = fill | line(width: Int) | dots(width: Int)
 
 // One color of the background, along an SVG path.

@@ -13,6 +13,10 @@ pub table Can | label: Str | r: F64 | g: F64 | b: F64 | scattering: F64 {
   black       | "Black"    | 0.014  | 0.014  | 0.016  | 0.1
 }
 
+pub fn Can.color(self) -> Color {
+  blend(can => if can == self { 1.0 } else { 0.0 })
+}
+
 // The color of a mixture that has `amount(can)` of each paint.
 pub fn blend(amount: fn(Can) -> F64) -> Color {
   Color.reflecting(

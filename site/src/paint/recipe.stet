@@ -29,6 +29,11 @@ pub fn Recipe.scoops_of(self, can: Can) -> Scoops {
 
 pub fn Recipe.cans(self) -> List<Can> { Can.all.filter(can => @scoops_of(can) > 0) }
 
+// One way to scoop the recipe, a can at a time.
+pub fn Recipe.scoops(self) -> List<Can> {
+  Can.all.flat_map(can => List.filled(@scoops_of(can), can))
+}
+
 pub fn Recipe.color(self) -> Color { pigment.blend(can => F64(@scoops_of(can))) }
 
 pub fn Recipe.has_room_for(self, more: Recipe) -> Bool { @total() + more.total() <= capacity }

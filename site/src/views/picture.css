@@ -6,8 +6,11 @@
 .chalk { fill: none; stroke: white; stroke-width: 1; stroke-dasharray: 3 2; opacity: 0.75; }
 .chalk.on-light { stroke: #4a4038; }
 
+.tape { fill: white; stroke: #161616; stroke-width: 1; stroke-linejoin: round; }
+
 @media (prefers-reduced-motion: no-preference) {
   .today { animation: brush-on 0.45s ease-out; }
+  .tape { animation: brush-on 0.3s 3 alternate; }
 }
 
 @keyframes brush-on {

@@ -1,9 +1,10 @@
 // Draws a wall.
 import ../drill/wall { Wall }
-import ../murals/mural { Patch, Stroke, height, width }
+import ../murals/mural { Patch, PatchNumber, Stroke, height, width }
 import ../paint/color { Color }
 
-pub view Picture(wall: Wall) {
+// `taped` is the patch that's being worked on.
+pub view Picture(wall: Wall, taped: PatchNumber? = none) {
   live design = wall.mural()
 
   <svg class="picture" viewBox="0 0 {width} {height}" role="img" aria-label={@design.title}>
@@ -15,7 +16,16 @@ pub view Picture(wall: Wall) {
     for at, patch in @design.patches key at {
       <Stencil patch={patch} yesterday={wall.target(at).color()} today={wall.coats[at]?.color()}/>
     }
+    if taped is some(at) { <Tape key={at} patch={@design.patches[at]}/> }
   </svg>
+}
+
+view Tape(patch: Patch) {
+  <g class="tape" transform="translate({patch.x} {patch.y}) scale({patch.size / 100.0})">
+    for turn in [0, 90, 180, 270] {
+      <path d="M-59-59h22v5h-17v17h-5Z" transform="rotate({turn})"/>
+    }
+  </g>
 }
 
 view Background(stroke: Stroke) {
