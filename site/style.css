@@ -9,7 +9,7 @@
   --font-heading: "Iowan Old Style", Charter, Georgia, serif;
 }
 
-html, body { background: light-dark(#f1f0ed, #1b1b1b); }
+html, body { background: var(--muted); }
 
 .page { max-width: 78rem; margin-inline: auto; padding: 0 1.5rem 1.5rem; outline: none; }
 
@@ -34,6 +34,19 @@ html, body { background: light-dark(#f1f0ed, #1b1b1b); }
   border-radius: 50%;
   background: linear-gradient(90deg, #ec6828 50%, #f49a3c 50%);
 }
+
+.sheet {
+  display: grid;
+  align-content: start;
+  gap: 0.8rem;
+  padding: 1rem 1.25rem;
+  border: 1px solid var(--border);
+  border-radius: var(--radius);
+  background: var(--card);
+}
+
+h1, h2, h3 { margin: 0; }
+h2 { font-family: var(--font-heading); font-size: 1.5rem; }
 
 @media (width < 56rem) {
   .page { padding-inline: 0.75rem; }

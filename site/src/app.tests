@@ -22,7 +22,7 @@ test "a match stays on the wall, and the next patch starts empty" {
   tab = open_tab("/")
   call(tab, "yyyyyr")
   expect tab.is_disabled("Add red")
-  tab.click("Next patch")
+  tab.click("Carry on")
   expect fill_of(tab, "[data-motif=sun] .today") == fill_of(tab, "[data-motif=sun] .yesterday")
   expect tab.is_visible("Match the whale") and tab.is_visible("0 of 24 scoops")
   expect tab.is_visible("The Harbor · 1 of 6 patches painted")

@@ -26,10 +26,14 @@ pub fn Color.reflecting(red: F64, green: F64, blue: F64) -> Color {
   a = 1.9779984951 * long - 2.4285922050 * medium + 0.4505937099 * short
   b = 0.0259040371 * long + 0.7827717662 * medium - 0.8086757660 * short
 
+  Color.nearest(lightness * 1000.0, a * 1000.0, b * 1000.0)
+}
+
+pub fn Color.nearest(lightness: F64, a: F64, b: F64) -> Color {
   Color {
-    lightness: (lightness * 1000.0).round().to_int_clamped(0, 1000),
-    a: (a * 1000.0).round().to_int_clamped(-500, 500),
-    b: (b * 1000.0).round().to_int_clamped(-500, 500),
+    lightness: lightness.round().to_int_clamped(0, 1000),
+    a: a.round().to_int_clamped(-500, 500),
+    b: b.round().to_int_clamped(-500, 500),
   }
 }
 
@@ -56,7 +60,7 @@ pub fn Color.matches(self, other: Color) -> Bool {
 // How far the color is from a gray of the same lightness.
 pub fn Color.strength(self) -> F64 { F64(@a).hypot(F64(@b)) }
 
-// The color's angle on the color wheel, in degrees. Red is near 25, and blue is near 255.
+// The color's angle on the color wheel, in degrees. Red is near 20, and blue is near 260.
 pub fn Color.hue(self) -> F64 { F64(@b).atan2(F64(@a)).to_degrees().floor_mod(360.0) }
 
 // The color as a style sheet takes it.

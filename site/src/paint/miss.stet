@@ -4,25 +4,46 @@ import ./color { Color, units_per_point }
 // A part of a miss that's under this many points isn't worth a remark.
 const noticeable = 1.0
 
+// Hues that are fewer than this many degrees apart go by the same name.
+const same_hue = 15.0
+
 pub table Part | label: Str {
   lightness    | "Lightness"
   hue          | "Hue"
   strength     | "Strength"
 }
 
+// The color that's about this many points from `from`, in this part alone.
+pub fn Part.shift(self, from: Color, points: F64) -> Color {
+  units = points * units_per_point
+  var lightness = F64(from.lightness), angle = from.hue().to_radians(), strength = from.strength()
+  match self {
+    :lightness => lightness += units
+    :hue => angle += units.atan2(strength)
+    :strength => strength = max(strength + units, 0.0)
+  }
+
+  Color.nearest(lightness, strength * angle.cos(), strength * angle.sin())
+}
+
 // The hues that a miss is described by, with their angles on the color wheel.
 pub table Hue | angle: F64 | more: Str {
   red         | 20.0       | "redder"
-  orange      | 58.0       | "more orange"
+  orange      | 52.0       | "more orange"
   yellow      | 100.0      | "yellower"
-  green       | 148.0      | "greener"
-  blue        | 250.0      | "bluer"
+  green       | 142.0      | "greener"
+  blue        | 260.0      | "bluer"
   purple      | 315.0      | "more purple"
 }
 
 pub data Miss { mix: Color, target: Color }
 
 pub fn Miss.points(self) -> F64 { @mix.points_from(@target) }
+
+// This rounds up, so that a narrow miss never reads as if it were within the tolerance.
+pub fn Miss.points_text(self) -> Text {
+  (F64(@mix.squared_distance(@target)).sqrt().ceil() / units_per_point).to_fixed(1)
+}
 
 // How far off one part is, in points. It's positive if the mix is lighter, is stronger, or has gone
 // on round the wheel in the order of Hue. The parts' squares add up to the square of the whole.
@@ -51,7 +72,7 @@ fn Miss.neighbor(self, direction: F64) -> Hue {
   traveled = max(@turn() * direction, 0.0)
   nearest = Hue.all.min_by(hue => {
     away = ((hue.angle - @target.hue()) * direction).floor_mod(360.0)
-    if away < 25.0 { 360.0 } else { (away - traveled).abs() }
+    if away < same_hue { 360.0 } else { (away - traveled).abs() }
   })
 
   nearest else panic("there are no hues")

@@ -41,3 +41,13 @@ test "the three parts account for the whole miss" (miss: Miss) {
 test "a mix that doesn't match is always told why" (miss: Miss) {
   expect miss.mix.matches(miss.target) or not miss.complaints().is_empty()
 }
+
+test "a narrow miss doesn't read as 2.5" {
+  expect miss_of(Color { ..green, lightness: 625 }).points_text() == "2.5"
+  expect miss_of(Color { ..green, lightness: 625, b: 61 }).points_text() == "2.6"
+}
+
+test "a shift in one part reads back as a miss in that part" {
+  expect Part.all.map(part => parts(miss_of(part.shift(green, 2.0))))
+    == [[2.0, 0.0, 0.0], [0.0, 2.0, 0.0], [0.0, 0.0, 2.0]]
+}

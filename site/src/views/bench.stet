@@ -20,21 +20,14 @@ pub view Bench(round: Round) {
       }
     </div>
     <div class="choices">
-      if round.is_over() {
-        <button class="primary" autofocus on.click={play(:next)}>
-          "Next patch"
-          <Icon name={icons.arrow_right}/>
-        </button>
-      } else {
-        <button disabled={not round.can_dump()} on.click={play(:dump)}>
-          <Icon name={icons.trash_2}/>
-          "Dump it"
-        </button>
-        <button class="primary" disabled={not round.can_call()} on.click={play(:call)}>
-          <Icon name={icons.paintbrush}/>
-          "It matches"
-        </button>
-      }
+      <button disabled={not round.can_dump()} on.click={play(:dump)}>
+        <Icon name={icons.trash_2}/>
+        "Dump it"
+      </button>
+      <button class="primary" disabled={not round.can_call()} on.click={play(:call)}>
+        <Icon name={icons.paintbrush}/>
+        "It matches"
+      </button>
     </div>
   </section>
 }

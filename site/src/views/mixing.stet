@@ -3,12 +3,16 @@ import ../drill/progress { Progress }
 import ../murals/mural { patch_count }
 import ./bench { Bench }
 import ./picture { Picture }
+import ./verdict { Verdict }
 
 pub view Mixing(progress: Progress) {
-  <div class="mixing">
+  <div class="mixing" class.over={progress.round.is_over()}>
     <Brief progress={progress}/>
     <div class="wall"><Picture wall={progress.wall_now()} taped={progress.patch}/></div>
     <div class="work"><Bench round={progress.round}/></div>
+    <section class="notes sheet" aria-label="Notes" aria-live="polite">
+      if progress.round.calls().is_empty() { <Steps/> } else { <Verdict round={progress.round}/> }
+    </section>
   </div>
 }
 
@@ -20,4 +24,20 @@ view Brief(progress: Progress) {
     <h2>"Match the {design.patches[progress.patch].motif.name}"</h2>
     <p>"{design.title} · {painted} of {patch_count} patches painted"</p>
   </hgroup>
+}
+
+view Steps() {
+  <ol class="steps">
+    <li>
+      <b>"Look at the taped patch"</b>"Half of it was painted yesterday, and that bucket is gone."
+    </li>
+    <li>
+      <b>"Scoop from the cans"</b>
+      "Start with the light ones. Paint goes in, but it never comes back out."
+    </li>
+    <li>
+      <b>"Say when it matches"</b>
+      "Your mix goes on the other half, and the seam shows how close you got."
+    </li>
+  </ol>
 }

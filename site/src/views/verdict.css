@@ -1,0 +1,11 @@
+header { display: flex; flex-wrap: wrap; align-items: center; gap: 0.6rem 0.9rem; }
+.headline { flex: 1 1 13rem; }
+h3 { font-size: 1.2rem; }
+.primary { min-height: 2.9rem; padding-inline: 1.5rem; font-size: 1rem; }
+
+.gauges { display: grid; grid-template-columns: repeat(auto-fit, minmax(12.5rem, 1fr)); gap: 0.9rem 1.75rem; }
+.diagnosis { font-weight: 600; }
+
+@media (width < 30rem) {
+  header button { flex: 1; }
+}

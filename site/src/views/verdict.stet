@@ -1,0 +1,57 @@
+// What the page makes of the painter's latest call.
+import icons { Icon }
+import ../drill/fault { faults_in }
+import ../drill/round { Round }
+import ../paint/color { tolerance, units_per_point }
+import ../paint/miss { Miss, Part }
+import ../painter { play }
+import ./gauge { Gauge }
+import ./seam { Seam }
+import ./words { capitalized, diagnosis, listed }
+
+pub view Verdict(round: Round) {
+  target = round.job.target
+  calls = round.calls()
+  called = calls.last() else return
+  latest = target.miss(called)
+  earlier = calls[..calls.size - 1].map(mix => target.miss(mix))
+
+  <header>
+    <Seam miss={latest} width="72"/>
+    <div class="headline">
+      <h3>{headline(round, latest)}</h3>
+      <p class="muted">
+        "{latest.points_text()} points off. A match is within {F64(tolerance) / units_per_point}."
+      </p>
+    </div>
+    if round.is_over() {
+      <button class="primary" autofocus on.click={play(:next)}>
+        "Carry on"
+        <Icon name={icons.arrow_right}/>
+      </button>
+    } else if round.stage == :missed {
+      <button title="Keep this coat, and see the recipe" on.click={play(:leave)}>
+        "Leave the seam"
+      </button>
+    }
+  </header>
+  <div class="gauges">
+    for part in Part.all { <Gauge part={part} miss={latest} earlier={earlier}/> }
+  </div>
+
+  faults = faults_in(called, target)
+
+  if round.stage != :mixing and not faults.is_empty() {
+    <p class="diagnosis">{faults.map(shown => diagnosis(shown)).join(" ")}</p>
+  }
+}
+
+fn headline(round: Round, latest: Miss) -> Text {
+  wrong = listed(latest.complaints())
+  match round.stage {
+    :matched => "It's a match!"
+    :missed => capitalized(wrong)
+    :mixing => "Your last call was {wrong}"
+    :left => "You left it {wrong}"
+  }
+}

@@ -1,0 +1,55 @@
+import test_tabs { BrowserTab, css, open_tab }
+import ../steps { call, fill_of, scoop, text_of }
+
+with test_tabs
+
+fn pins(tab: BrowserTab, kind: Str) -> List<Text> {
+  Part.all.filter_map(part => tab.attribute(css("[data-part={part.name}] .{kind}"), "style"))
+}
+
+test "a miss is split into its three parts" {
+  tab = open_tab("/")
+  call(tab, "wwyyyyyr")
+  expect text_of(tab, ".headline > *")
+    == "Too light, too yellow and too dull | 6.6 points off. A match is within 2.5."
+  expect text_of(tab, ".reading span") == "Too light · 5.5 | Too yellow · 2.7 | Too dull · 2.4"
+  expect pins(tab, "pin") == ["left: 78%;", "left: 64%;", "left: 38%;"]
+  expect fill_of(tab, ".notes rect:first-child") == "#ec6828ff"
+  expect fill_of(tab, ".notes rect:last-child") == "#f1873dff"
+}
+
+test "a second call moves the pins, and the first leaves its marks" {
+  tab = open_tab("/")
+  call(tab, "y")
+  call(tab, "r")
+  expect tab.is_visible("Too dark, too red and too vivid")
+  expect text_of(tab, "[data-part=hue] .ends span") == "redder | yellower"
+  expect pins(tab, "pin") == ["left: 18%;", "left: 29%;", "left: 60%;"]
+  expect pins(tab, "earlier") == ["left: 100%;", "left: 100%;", "left: 47%;"]
+}
+
+test "a verdict says when it's no longer about the bucket" {
+  tab = open_tab("/")
+  call(tab, "yyyyyrb")
+  expect tab.is_visible("There's too much blue in it.") and tab.is_visible("Leave the seam")
+  scoop(tab, "r")
+  expect tab.is_visible("Your last call was too dark, too yellow and too dull")
+  expect not tab.is_visible("There's too much blue in it.") and not tab.is_visible("Leave the seam")
+}
+
+test "a close recipe passes, and one more scoop doesn't" {
+  (letters, verdict) =
+    each(("yyyyyyyr", "It's a match!"), ("yyyyyyyyr", "Too light and too yellow"))
+  tab = open_tab("/")
+  call(tab, letters)
+  expect text_of(tab, ".headline h3") == verdict
+}
+
+test "a seam that's left stays on the wall" {
+  tab = open_tab("/")
+  call(tab, "yr")
+  tab.click("Leave the seam")
+  tab.click("Carry on")
+  expect tab.is_visible("Match the whale")
+  expect fill_of(tab, "[data-motif=sun] .today") == "#e1412eff"
+}
