@@ -21,7 +21,7 @@ test "the bucket shows the mixture, in whatever order it was scooped" {
 test "a match stays on the wall, and the next patch starts empty" {
   tab = open_tab("/")
   call(tab, "yyyyyr")
-  expect tab.is_disabled("Add red")
+  expect not tab.is_visible("Add red")
   tab.click("Carry on")
   expect fill_of(tab, "[data-motif=sun] .today") == fill_of(tab, "[data-motif=sun] .yesterday")
   expect tab.is_visible("Match the whale") and tab.is_visible("0 of 24 scoops")

@@ -14,22 +14,26 @@ pub view Bench(round: Round) {
     style.background-color="{bench.rgb()}"
   >
     <Bucket round={round}/>
-    <div class="cans">
-      for can in Can.all {
-        <CanButton can={can} scoops={round.mix().scoops_of(can)} is_open={round.can_scoop()}/>
-      }
-    </div>
-    <div class="choices">
-      <button disabled={not round.can_dump()} on.click={play(:dump)}>
-        <Icon name={icons.trash_2}/>
-        "Dump it"
-      </button>
-      <button class="primary" disabled={not round.can_call()} on.click={play(:call)}>
-        <Icon name={icons.paintbrush}/>
-        "It matches"
-      </button>
-    </div>
+    if not round.is_over() { <Controls round={round}/> }
   </section>
+}
+
+view Controls(round: Round) {
+  <div class="cans">
+    for can in Can.all {
+      <CanButton can={can} scoops={round.mix().scoops_of(can)} is_open={round.can_scoop()}/>
+    }
+  </div>
+  <div class="choices">
+    <button disabled={not round.can_dump()} on.click={play(:dump)}>
+      <Icon name={icons.trash_2}/>
+      "Dump it"
+    </button>
+    <button class="primary" disabled={not round.can_call()} on.click={play(:call)}>
+      <Icon name={icons.paintbrush}/>
+      "It matches"
+    </button>
+  </div>
 }
 
 view CanButton(can: Can, scoops: Int, is_open: Bool) {

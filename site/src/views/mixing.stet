@@ -3,13 +3,17 @@ import ../drill/progress { Progress }
 import ../murals/mural { patch_count }
 import ./bench { Bench }
 import ./picture { Picture }
+import ./review { Review }
 import ./verdict { Verdict }
 
 pub view Mixing(progress: Progress) {
   <div class="mixing" class.over={progress.round.is_over()}>
     <Brief progress={progress}/>
     <div class="wall"><Picture wall={progress.wall_now()} taped={progress.patch}/></div>
-    <div class="work"><Bench round={progress.round}/></div>
+    <div class="work">
+      <Bench round={progress.round}/>
+      if progress.round.is_over() { <Review round={progress.round}/> }
+    </div>
     <section class="notes sheet" aria-label="Notes" aria-live="polite">
       if progress.round.calls().is_empty() { <Steps/> } else { <Verdict round={progress.round}/> }
     </section>

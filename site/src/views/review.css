@@ -1,0 +1,8 @@
+dl { display: grid; grid-template-columns: 1fr; gap: 0.6rem; margin: 0; }
+dl > div { display: flex; flex-wrap: wrap; justify-content: space-between; gap: 0.2rem 0.75rem; }
+dt { color: inherit; font-weight: 600; }
+dd { margin: 0; }
+.amounts { color: var(--muted-foreground); }
+
+.scoops { display: grid; grid-template-columns: repeat(24, 1fr); gap: 2px; width: 100%; }
+.scoops i { height: 1.1rem; border-radius: 3px; box-shadow: inset 0 0 0 1px rgb(128 128 128 / 0.5); }
