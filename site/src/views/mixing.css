@@ -4,7 +4,8 @@
   gap: 0.75rem 1.5rem;
 }
 
-.brief { grid-area: brief; display: flex; flex-flow: row wrap; align-items: baseline; gap: 0 0.75rem; }
+header { grid-area: brief; display: flex; align-items: center; gap: 0.25rem; }
+.brief { flex: 1; display: flex; flex-flow: row wrap; align-items: baseline; gap: 0 0.75rem; }
 .wall { grid-area: wall; }
 .notes { grid-area: notes; align-self: start; }
 .work { grid-area: work; display: grid; align-content: start; gap: 0.75rem; }
@@ -17,4 +18,9 @@
   .mixing { grid-template: "brief" "wall" "work" "notes" / minmax(0, 1fr); gap: 0.5rem; }
   .mixing.over { grid-template-areas: "brief" "wall" "notes" "work"; }
   .brief h2 { font-size: 1.2rem; }
+}
+
+/* On a phone the wall's buttons show only their icons. */
+@media (width < 36rem) {
+  header button span { position: absolute; width: 1px; overflow: hidden; clip-path: inset(50%); }
 }

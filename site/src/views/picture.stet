@@ -1,31 +1,62 @@
 // Draws a wall.
+import ../drill/fault { bench }
+import ../drill/target { Target }
 import ../drill/wall { Wall }
+import ../murals/motif { Motif }
 import ../murals/mural { Patch, PatchNumber, Stroke, height, width }
 import ../paint/color { Color }
 
-// `taped` is the patch that's being worked on.
-pub view Picture(wall: Wall, taped: PatchNumber? = none) {
+const close_zoom = 2.4
+
+// The patch that's being worked on, and how the painter is looking at it.
+pub data Gaze { patch: PatchNumber, is_close: Bool, has_card: Bool }
+
+pub view Picture(wall: Wall, gaze: Gaze? = none) {
   live design = wall.mural()
 
+  (zoom, (x, y)) = match gaze {
+    some(near) if near.is_close => (close_zoom, close_up(@design.patches[near.patch]))
+    else => (1.0, (0.0, 0.0))
+  }
+
   <svg class="picture" viewBox="0 0 {width} {height}" role="img" aria-label={@design.title}>
-    for at, stroke in @design.background key at { <Background stroke={stroke}/> }
-    <Bricks/>
     // Yesterday's paint runs a little way under today's, so that no hairline shows between them.
     <clipPath id="left-half"><rect x="-55" y="-55" width="56" height="110"/></clipPath>
     <clipPath id="right-half"><rect x="0" y="-55" width="55" height="110"/></clipPath>
-    for at, patch in @design.patches key at {
-      <Stencil patch={patch} yesterday={wall.target(at).color()} today={wall.coats[at]?.color()}/>
-    }
-    if taped is some(at) { <Tape key={at} patch={@design.patches[at]}/> }
+    <g class="scene" style.transform="scale({zoom}) translate({x}px, {y}px)">
+      for at, stroke in @design.background key at { <Background stroke={stroke}/> }
+      <Bricks/>
+      for at, patch in @design.patches key patch.motif {
+        <g
+          data-motif={patch.motif.name}
+          transform="translate({patch.x} {patch.y}) scale({patch.size / 100.0})"
+        >
+          if gaze is some(current) and current.patch == at { <Tape has_card={current.has_card}/> }
+          <Stencil motif={patch.motif} target={wall.target(at)} coat={wall.coats[at]?.color()}/>
+        </g>
+      }
+    </g>
   </svg>
 }
 
-view Tape(patch: Patch) {
-  <g class="tape" transform="translate({patch.x} {patch.y}) scale({patch.size / 100.0})">
+// How far to slide the wall to bring a patch as near the middle as the wall's edges allow.
+fn close_up(patch: Patch) -> (F64, F64) {
+  (seen_width, seen_height) = (width / close_zoom, height / close_zoom)
+  (
+    (seen_width / 2.0 - patch.x).clamp(seen_width - width, 0.0),
+    (seen_height / 2.0 - patch.y).clamp(seen_height - height, 0.0),
+  )
+}
+
+// The card gives the patch the same surround as the bucket, which takes the illusion away.
+view Tape(has_card: Bool) {
+  if has_card {
+    <rect class="gray-card" x="-76" y="-76" width="152" height="152" rx="3" fill="{bench.rgb()}"/>
+  } else {
     for turn in [0, 90, 180, 270] {
-      <path d="M-59-59h22v5h-17v17h-5Z" transform="rotate({turn})"/>
+      <path class="tape" d="M-59-59h22v5h-17v17h-5Z" transform="rotate({turn})"/>
     }
-  </g>
+  }
 }
 
 view Background(stroke: Stroke) {
@@ -59,24 +90,15 @@ view Bricks() {
   </g>
 }
 
-view Stencil(patch: Patch, yesterday: Color, today: Color?) {
-  outline = patch.motif.outline()
+view Stencil(motif: Motif, target: Target, coat: Color?) {
+  outline = motif.outline()
 
-  <g
-    data-motif={patch.motif.name}
-    transform="translate({patch.x} {patch.y}) scale({patch.size / 100.0})"
-    fill-rule="evenodd"
-  >
-    <path class="yesterday" clip-path="url(#left-half)" d={outline} fill="{yesterday.rgb()}"/>
-    if today is some(coat) {
-      <path class="today" clip-path="url(#right-half)" d={outline} fill="{coat.rgb()}"/>
+  <path class="yesterday" d={outline} clip-path="url(#left-half)" fill="{target.color().rgb()}"/>
+  <g clip-path="url(#right-half)">
+    if coat is some(paint) {
+      <path class="today" d={outline} fill="{paint.rgb()}"/>
     } else {
-      <path
-        class="chalk"
-        clip-path="url(#right-half)"
-        class.on-light={patch.target.surround.lightness > 750}
-        d={outline}
-      />
+      <path class="chalk" d={outline} class.on-light={target.surround.lightness > 750}/>
     }
   </g>
 }

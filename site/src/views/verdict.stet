@@ -6,6 +6,7 @@ import ../paint/color { tolerance, units_per_point }
 import ../paint/miss { Miss, Part }
 import ../painter { play }
 import ./gauge { Gauge }
+import ./hint { Hint }
 import ./seam { Seam }
 import ./words { capitalized, diagnosis, listed }
 
@@ -39,11 +40,12 @@ pub view Verdict(round: Round) {
     for part in Part.all { <Gauge part={part} miss={latest} earlier={earlier}/> }
   </div>
 
-  faults = faults_in(called, target)
-
-  if round.stage != :mixing and not faults.is_empty() {
-    <p class="diagnosis">{faults.map(shown => diagnosis(shown)).join(" ")}</p>
-  }
+  <footer>
+    if round.stage != :mixing {
+      for shown in faults_in(called, target) { <p class="diagnosis">{diagnosis(shown)}</p> }
+    }
+    if not round.is_over() { <Hint key={round.added.size} round={round}/> }
+  </footer>
 }
 
 fn headline(round: Round, latest: Miss) -> Text {

@@ -1,0 +1,29 @@
+import test_tabs { open_tab }
+import ../steps { call, scoop, text_of }
+
+with test_tabs
+
+test "hints begin after the first call, and lead to a match" {
+  tab = open_tab("/")
+  scoop(tab, "yr")
+  expect not tab.is_visible("Hint")
+  call(tab, "yy")
+  tab.click("Hint")
+  expect text_of(tab, ".hint") == "A match is 1 scoop away. Try yellow."
+  scoop(tab, "y")
+  expect text_of(tab, ".hint") == ""
+  tab.click("Hint")
+  expect text_of(tab, ".hint") == "Stop there. It matches now."
+}
+
+test "a hint says when a bucket is past saving" {
+  tab = open_tab("/")
+  call(tab, "kkbb")
+  tab.click("Hint")
+  expect text_of(tab, ".hint") == "Nothing that fits can save this bucket. Dump it."
+  tab.click("Dump it")
+  tab.click("Hint")
+
+  // One white, two yellow and one red just pass, which is shorter than our own recipe.
+  expect text_of(tab, ".hint") == "A match is 4 scoops away. Try yellow."
+}
