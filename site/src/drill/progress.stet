@@ -46,7 +46,7 @@ pub fn Progress.wall_now(self) -> Wall {
 }
 
 fn Progress.deal(edit self) {
-  if @wall.bare_patches().is_empty() { @wall = Wall {} }
+  if @wall.bare_patches().is_empty() { @wall = @wall.next() }
   @patch = @wall.bare_patches()[0]
   @round = Round(Job.fresh(@wall.target(@patch)))
 }

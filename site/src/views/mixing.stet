@@ -57,7 +57,7 @@ view Brief(progress: Progress) {
   painted = patch_count - progress.wall.bare_patches().size
 
   <hgroup class="brief">
-    <h2>"Match the {design.patches[progress.patch].motif.name}"</h2>
+    <h2>"Match the {design.patches[progress.patch].motif.noun()}"</h2>
     <p>"{design.title} · {painted} of {patch_count} patches painted"</p>
   </hgroup>
 }

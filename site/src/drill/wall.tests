@@ -1,0 +1,31 @@
+import ./fault { Fault }
+import ./job { Job }
+
+test "every wall has a rescue for every fault" {
+  set_time_limit(120s)
+  wall = Wall { number: each(0..wall_count) }
+  for drilled in Fault.all {
+    expect all_patches.any(patch => Job.rescue(wall.target(patch), drilled, 0) is not none)
+  }
+}
+
+test "every patch of every wall uses the cans that it was drawn with" {
+  wall = Wall { number: each(0..wall_count) }
+  for patch in all_patches {
+    expect wall.target(patch).recipe.cans() == wall.mural().patches[patch].target.recipe.cans()
+  }
+}
+
+test "when a mural comes round again, most of its old recipes no longer pass" {
+  var still_passing = 0
+  for number in 3..wall_count {
+    (wall, before) = (Wall { number }, Wall { number: number - 3 })
+    still_passing += all_patches.count(at => wall.target(at).accepts(before.target(at).recipe))
+  }
+
+  expect still_passing < (wall_count - 3) * patch_count / 2
+}
+
+test "the last wall leads back to the first" {
+  expect Wall { number: wall_count - 1 }.next() == Wall {}
+}
