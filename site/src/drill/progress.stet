@@ -1,16 +1,24 @@
 // All that a painter has done, and the moves that take it on.
-import ../murals/mural { PatchNumber }
+import ../murals/motif { Motif }
+import ../murals/mural { PatchNumber, all_patches }
 import ../paint/pigment { Can }
+import ./entry { Entry }
+import ./fault { Fault }
+import ./habits
 import ./job { Job }
 import ./round { Round }
 import ./wall { Wall }
 
-pub type Move = scoop(Can) | call | dump | leave | next
+// The logbook keeps this many of the latest rounds.
+pub const log_size = 100
+
+pub type Move = scoop(Can) | call | dump | leave | next | practice(Fault)
 
 pub type Progress {
   pub readonly wall: Wall,
   pub readonly patch: PatchNumber,
   pub readonly round: Round,
+  pub readonly log: List<Entry> = [],
 }
   // The painter is judged against the very color that's on the wall.
   claim @round.job.target == @wall.target(@patch)
@@ -20,33 +28,75 @@ pub fn Progress.new() -> Progress {
   Progress { wall, patch: 0, round: Round(Job.fresh(wall.target(0))) }
 }
 
+pub fn Progress.motif(self) -> Motif { @wall.mural().patches[@patch].motif }
+
+pub fn Progress.rounds_played(self) -> Int { @log.last()?.number else 0 }
+
+pub fn Progress.can_practice(self) -> Bool { @round.is_over() or @round.is_untouched() }
+
+// The fault that the next bucket will have, if it's a rescue. Rescues alternate with fresh mixes,
+// which show whether the habit has gone.
+pub fn Progress.next_drill(self) -> Fault? {
+  if @round.job.fault is none { habits.worst(@log) } else { none }
+}
+
+// The wall as it looks now. The current patch has a coat only while the latest call stands.
+pub fn Progress.wall_now(self) -> Wall {
+  var wall = copy @wall
+  wall.coats[@patch] = if @round.stage == :mixing { none } else { some(@round.mix()) }
+  wall
+}
+
 // A move that isn't allowed just now does nothing.
 pub fn Progress.play(edit self, move: Move) {
-  if @round.is_over() {
-    if move == :next { @deal() }
-    return
+  // Only a dump takes away a bucket that the painter is working on.
+  claim if old @round.can_dump() and move != :dump {
+    @round.job == old @round.job and @round.added[..old @round.added.size] == old @round.added
   }
 
+  // A rescue that the painter didn't ask for is for one of their habits.
+  claim if move == :next and old @round.is_over() and @round.job.fault is some(drilled) {
+    habits.is_habit(old @log, drilled)
+  }
+
+  was_over = @round.is_over()
   match move {
     :scoop(can) => @round.scoop(can)
     :call => @round.call()
     :dump => @round.dump()
     :leave => @round.leave()
-    :next => {}
+    :next => if was_over { @deal(@next_drill()) }
+    :practice(drilled) => if @can_practice() { @deal(drilled) }
   }
 
-  if @round.is_over() { @wall.coats[@patch] = @round.mix() }
+  if @round.is_over() and not was_over { @finish() }
 }
 
-// The wall as it looks now, which includes the wet coat from a call that has just missed.
-pub fn Progress.wall_now(self) -> Wall {
-  var wall = copy @wall
-  if @round.stage == :missed { wall.coats[@patch] = @round.mix() }
-  wall
+fn Progress.finish(edit self) {
+  @log.push(Entry.of_round(@round, @rounds_played() + 1, @motif()))
+  if @log.size > log_size { @log.remove(0) }
+  @wall.coats[@patch] = @round.mix()
 }
 
-fn Progress.deal(edit self) {
-  if @wall.bare_patches().is_empty() { @wall = @wall.next() }
-  @patch = @wall.bare_patches()[0]
-  @round = Round(Job.fresh(@wall.target(@patch)))
+fn Progress.deal(edit self, drilled: Fault?) {
+  wall = if @wall.is_finished() { @wall.next() } else { @wall }
+  rescue = if drilled is some(fault) {
+    find_rescue(wall, fault, @patch, @rounds_played())
+  } else {
+    none
+  }
+
+  bare = wall.bare_patches()[0]
+  (patch, job) = rescue else (bare, Job.fresh(wall.target(bare)))
+  self = Progress { wall, patch, round: Round(job), log: @log }
+}
+
+// A rescue goes to a bare patch if one suits the fault. Otherwise the painted ones take turns to
+// get a second coat.
+fn find_rescue(wall: Wall, drilled: Fault, latest: PatchNumber, seed: Int) -> (PatchNumber, Job)? {
+  for patch in all_patches.sorted_by(at => (wall.coats[at] is not none, at <= latest)) {
+    if Job.rescue(wall.target(patch), drilled, seed) is some(job) { return (patch, job) }
+  }
+
+  none
 }

@@ -31,6 +31,8 @@ pub fn Wall.bare_patches(self) -> List<PatchNumber> {
   all_patches.filter(patch => @coats[patch] is none)
 }
 
+pub fn Wall.is_finished(self) -> Bool { @bare_patches().is_empty() }
+
 pub fn Wall.matched_count(self) -> Int {
   all_patches.count(patch => @coats[patch] is some(coat) and @target(patch).accepts(coat))
 }

@@ -1,0 +1,36 @@
+import ../murals/motif { Motif }
+import ../paint/miss { Miss }
+import ../paint/recipe { Recipe }
+import ./fault { Fault }
+import ./round { Round }
+import ./target { Target }
+
+// What the logbook keeps of a round that's over. `drilled` is a rescue's fault.
+pub data Entry {
+  key number: Int,
+  motif: Motif,
+  target: Target,
+  drilled: Fault?,
+  first_call: Recipe,
+  coat: Recipe,
+  calls: Int,
+  dumped: Int,
+  slips: List<Fault>,
+}
+
+pub fn Entry.of_round(round: Round, number: Int, motif: Motif) -> Entry {
+  calls = round.calls()
+  Entry {
+    number,
+    motif,
+    target: round.job.target,
+    drilled: round.job.fault,
+    first_call: calls.first() else panic("a round can't end without a call"),
+    coat: round.mix(),
+    calls: calls.size,
+    dumped: round.scoops_dumped(),
+    slips: round.slips(),
+  }
+}
+
+pub fn Entry.first_miss(self) -> Miss { @target.miss(@first_call) }

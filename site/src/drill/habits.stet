@@ -1,0 +1,37 @@
+// What the logbook says about a painter's habits.
+import ./entry { Entry }
+import ./fault { Fault }
+
+// A fault is a habit while it shows in this many of the latest rounds that tested for it.
+pub const slips_for_habit = 2
+pub const rounds_remembered = 5
+
+// Whether the painter slipped in each of those rounds, from the oldest. A fresh mix tests for every
+// fault, and a rescue only for its own.
+pub fn record(log: [Entry], fault: Fault) -> List<Bool> {
+  tested = log.filter(entry => entry.drilled is none or entry.drilled == fault)
+  tested[max(tested.size - rounds_remembered, 0)..].map(entry => entry.slips.has(fault))
+}
+
+pub fn recent_slips(log: [Entry], fault: Fault) -> Int {
+  record(log, fault).count(has_slipped => has_slipped)
+}
+
+pub fn is_habit(log: [Entry], fault: Fault) -> Bool { recent_slips(log, fault) >= slips_for_habit }
+
+// The habit that most needs drilling. Habits that are equally bad take turns.
+pub fn worst(log: [Entry]) -> Fault? {
+  claim (result is none) == every fault: Fault { not is_habit(log, fault) }
+  claim if result is some(habit) {
+    is_habit(log, habit)
+      and every fault: Fault { recent_slips(log, fault) <= recent_slips(log, habit) }
+  }
+
+  Fault.all
+    .filter(fault => is_habit(log, fault))
+    .max_by(fault => (recent_slips(log, fault), -last_drilled(log, fault)))
+}
+
+fn last_drilled(log: [Entry], fault: Fault) -> Int {
+  log.find_last_where(entry => entry.drilled == fault) else -1
+}

@@ -1,0 +1,53 @@
+import ../paint/recipe { Recipe }
+import ./fault { bench }
+import ./target { Target }
+
+fn fresh(slips: [Fault]) -> Entry {
+  red = Recipe { red: 1 }
+  target = Target { recipe: red, surround: bench }
+  Entry {
+    number: 1,
+    motif: :sun,
+    target,
+    drilled: none,
+    first_call: red,
+    coat: red,
+    calls: 1,
+    dumped: 0,
+    slips,
+  }
+}
+
+fn rescued(drilled: Fault) -> Entry { Entry { ..fresh([]), drilled } }
+
+test "one slip isn't a habit, but two are" {
+  expect worst([]) is none
+  expect worst([fresh([:blue]), fresh([:black])]) is none
+  expect worst([fresh([:blue]), fresh([:black]), fresh([:blue])]) == some(:blue)
+}
+
+test "a habit is forgotten once a slip is more than five rounds old" {
+  var log: List<Entry> = [
+    fresh([:black]),
+    fresh([:black]),
+    rescued(:black),
+    fresh([]),
+    rescued(:black),
+  ]
+  expect worst(log) == some(:black)
+  log.push(fresh([]))
+  expect worst(log) is none
+  expect record(log, :black) == [true, false, false, false, false]
+}
+
+test "rescuing one fault says nothing about another" {
+  log = List.filled(2, fresh([:surround])) + List.filled(9, rescued(:blue))
+  expect record(log, :surround) == [true, true]
+}
+
+test "the worse habit comes first, and equal ones take turns" {
+  both = fresh([:blue, :black])
+  expect worst([both, both, rescued(:blue), fresh([:blue])]) == some(:blue)
+  expect worst([both, both, rescued(:blue), fresh([])]) == some(:black)
+  expect worst([both, both, rescued(:black), fresh([])]) == some(:blue)
+}

@@ -1,0 +1,81 @@
+import ../paint/recipe { Recipe }
+import ./wall { wall_count }
+
+fn Progress.call_with(edit self, added: Recipe) {
+  for can in added.scoops() { @play(:scoop(can)) }
+  @play(:call)
+}
+
+fn Progress.solve(edit self) {
+  @call_with(@round.job.answer)
+  expect @round.stage == :matched
+  @play(:next)
+}
+
+fn Progress.botch(edit self, added: Recipe) {
+  @call_with(added)
+  @play(:leave)
+  @play(:next)
+}
+
+test "a flawless painter gets through every wall with no rescue, and the logbook stays short" {
+  var progress = Progress()
+  for number in 0..wall_count * 6 {
+    expect progress.wall.number == number / 6 and progress.patch == number % 6
+    expect progress.round.job.fault is none
+    progress.solve()
+  }
+
+  expect progress.rounds_played() == 180 and progress.log[0].number == 81
+}
+
+test "a habit brings rescues between fresh mixes, until it's cured" {
+  (habit, bucket) = each((Fault.blue, Recipe { blue: 2 }), (Fault.black, Recipe { black: 2 }))
+  var progress = Progress()
+  progress.botch(bucket)
+  progress.botch(bucket)
+
+  var dealt = List<Fault?>()
+  for _ in 0..6 {
+    dealt.push(progress.round.job.fault)
+    progress.solve()
+  }
+
+  expect dealt == [some(habit), none, some(habit), none, none, none]
+}
+
+test "a painter who mixes dark against cream and light against navy is drilled on surrounds" {
+  var progress = Progress()
+  progress.botch(Recipe { yellow: 2, red: 1 })
+  progress.botch(Recipe { white: 6, blue: 1 })
+  expect progress.round.job.fault == some(:surround)
+}
+
+test "practice goes on to second coats when no bare patch suits the fault" {
+  var progress = Progress()
+  for _ in 0..7 {
+    progress.play(:practice(:black))
+    expect progress.round.job.fault == some(:black)
+      and progress.wall_now().coats[progress.patch] is none
+    progress.call_with(progress.round.job.answer)
+  }
+
+  expect progress.wall.number == 0 and progress.log.size == 7
+}
+
+test "a round that's over takes no more moves, and is logged once" {
+  var progress = Progress()
+  progress.call_with(progress.round.job.answer)
+  finished = copy progress
+  progress.play(each(Move.call, Move.dump, Move.leave, Move.scoop(:red)))
+  expect progress == finished and progress.log.size == 1
+}
+
+test "a patch can't be skipped" {
+  var progress = Progress()
+  progress.call_with(Recipe { white: 1 })
+  progress.play(:dump)
+  begun = copy progress
+  progress.play(each(Move.next, Move.practice(:blue)))
+  expect progress == begun
+}
