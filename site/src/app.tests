@@ -1,5 +1,5 @@
 import test_tabs { css, open_tab }
-import ./steps { call, fill_of, scoop, text_of }
+import ./steps { botch, call, fill_of, scoop, text_of }
 
 with test_tabs
 
@@ -43,4 +43,22 @@ test "a full bucket takes no more until it's dumped" {
   expect tab.is_disabled("Add red") and not tab.is_disabled("It matches")
   tab.click("Dump it")
   expect tab.is_visible("0 of 24 scoops") and not tab.is_disabled("Add red")
+}
+
+test "a finished wall is scored, and leads to the next mural" {
+  tab = open_tab("/")
+  botch(tab, "y")
+  for letters in ["wwwwwbb", "wwyyyyb", "wwwwwyyyr", "wwwwwwwrrb"] {
+    call(tab, letters)
+    expect text_of(tab, ".finished") == ""
+    tab.click("Carry on")
+  }
+
+  call(tab, "wwwwwwwbbbk")
+  expect text_of(tab, ".finished > *")
+    == "The Harbor is finished! | You matched 5 of its 6 patches."
+  expect tab.count(css(".today")) == 6 and tab.count(css(".tape")) == 0
+  tab.click("Carry on")
+  expect tab.is_visible("The Garden · 0 of 6 patches painted") and tab.count(css(".today")) == 0
+  expect tab.count(css("[data-motif=tulip] .tape")) == 4
 }

@@ -23,3 +23,21 @@ pub fn call(tab: BrowserTab, letters: Str) {
 pub fn text_of(tab: BrowserTab, selector: Str) -> Text { tab.texts(css(selector)).join(" | ") }
 
 pub fn fill_of(tab: BrowserTab, selector: Str) -> Text? { tab.attribute(css(selector), "fill") }
+
+// Misses, leaves the seam, and goes on to the next bucket.
+pub fn botch(tab: BrowserTab, letters: Str) {
+  call(tab, letters)
+  tab.click("Leave the seam")
+  tab.click("Carry on")
+}
+
+pub fn follow_hints(tab: BrowserTab) {
+  loop {
+    tab.click("Hint")
+    hint = text_of(tab, ".hint")
+    (_, some(can)) = hint.cut_text("Try ") else break
+    tab.click("Add {can.replace(".", "")}")
+  }
+
+  tab.click("It matches")
+}

@@ -1,23 +1,28 @@
 .mixing {
   display: grid;
-  grid-template: "brief work" auto "wall work" auto "notes work" 1fr / minmax(0, 1fr) 25rem;
+  grid-template: "title work" auto "wall work" auto "notes work" 1fr / minmax(0, 1fr) 25rem;
   gap: 0.75rem 1.5rem;
 }
 
-header { grid-area: brief; display: flex; align-items: center; gap: 0.25rem; }
-.brief { flex: 1; display: flex; flex-flow: row wrap; align-items: baseline; gap: 0 0.75rem; }
+header { grid-area: title; display: flex; align-items: center; gap: 0.25rem; }
+hgroup { flex: 1; display: flex; flex-flow: row wrap; align-items: baseline; gap: 0 0.75rem; }
+hgroup p { margin: 0; }
+
 .wall { grid-area: wall; }
-.notes { grid-area: notes; align-self: start; }
+.notes { grid-area: notes; height: fit-content; }
 .work { grid-area: work; display: grid; align-content: start; gap: 0.75rem; }
 
-.steps { display: grid; grid-template-columns: repeat(auto-fit, minmax(12rem, 1fr)); gap: 0.75rem 1.5rem; padding: 0; list-style: none; }
-.steps li { margin: 0; color: var(--muted-foreground); }
-.steps b { display: block; color: var(--foreground); }
+.noticed { gap: 0.5rem; }
+.noticed h3 { font-size: 1rem; }
 
+/* In one column, the wall and the bucket stay together, since the painter has to see both. */
 @media (width < 56rem) {
-  .mixing { grid-template: "brief" "wall" "work" "notes" / minmax(0, 1fr); gap: 0.5rem; }
-  .mixing.over { grid-template-areas: "brief" "wall" "notes" "work"; }
-  .brief h2 { font-size: 1.2rem; }
+  .mixing { display: flex; flex-direction: column; gap: 0.5rem; }
+  .work { display: contents; }
+  .noticed { order: 1; }
+  .over :is(header, .wall, .notes) { order: -1; }
+  h2 { font-size: 1.2rem; }
+  hgroup p { font-size: 0.85rem; }
 }
 
 /* On a phone the wall's buttons show only their icons. */

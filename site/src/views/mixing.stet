@@ -1,13 +1,41 @@
 // The screen where the painter works, with the wall on one side and the bench on the other.
 import icons { Icon }
+import ../drill/entry { Entry }
+import ../drill/fault { Fault }
 import ../drill/progress { Progress }
+import ../drill/wall { Wall }
 import ../murals/mural { patch_count }
 import ./bench { Bench }
+import ./briefing { Briefing }
+import ./habit_marks { HabitMarks }
 import ./picture { Gaze, Picture }
 import ./review { Review }
 import ./verdict { Verdict }
 
 pub view Mixing(progress: Progress) {
+  round = progress.round
+
+  <div class="mixing" class.over={round.is_over()}>
+    if progress.wall.is_finished() {
+      <FinishedWall wall={progress.wall}/>
+    } else {
+      <WorkingWall progress={progress}/>
+    }
+    <div class="work">
+      <Bench round={round}/>
+      if round.is_over() { <Review round={round}/> } else { <Noticed log={progress.log}/> }
+    </div>
+    <section class="notes sheet" aria-label="Notes" aria-live="polite">
+      if round.calls().is_empty() {
+        <Briefing progress={progress}/>
+      } else {
+        <Verdict round={round}/>
+      }
+    </section>
+  </div>
+}
+
+view WorkingWall(progress: Progress) {
   var is_close = false
   var has_card = false
 
@@ -20,60 +48,56 @@ pub view Mixing(progress: Progress) {
     @has_card = false
   }
 
-  <div class="mixing" class.over={progress.round.is_over()}>
-    <header>
-      <Brief progress={progress}/>
-      <button class="ghost small" on.click={@is_close = not @is_close}>
-        <Icon name={if @is_close { icons.zoom_out } else { icons.zoom_in }}/>
-        <span>
-          if @is_close { "Step back" } else { "Step closer" }
-        </span>
-      </button>
-      <button
-        class="ghost small"
-        title="After your first call, see the patch against the bench's gray"
-        aria-pressed={@has_card}
-        disabled={not @has_called}
-        on.click={@has_card = not @has_card}
-      >
-        <Icon name={icons.square_dot}/>
-        <span>"Gray card"</span>
-      </button>
-    </header>
-    gaze = Gaze { patch: progress.patch, is_close: @is_close, has_card: @has_card }
-    <div class="wall"><Picture wall={progress.wall_now()} gaze={gaze}/></div>
-    <div class="work">
-      <Bench round={progress.round}/>
-      if progress.round.is_over() { <Review round={progress.round}/> }
-    </div>
-    <section class="notes sheet" aria-label="Notes" aria-live="polite">
-      if @has_called { <Verdict round={progress.round}/> } else { <Steps/> }
-    </section>
-  </div>
+  <header>
+    <Title progress={progress}/>
+    <button class="ghost small" on.click={@is_close = not @is_close}>
+      <Icon name={if @is_close { icons.zoom_out } else { icons.zoom_in }}/>
+      <span>
+        if @is_close { "Step back" } else { "Step closer" }
+      </span>
+    </button>
+    <button
+      class="ghost small"
+      title="After your first call, see the patch against the bench's gray"
+      aria-pressed={@has_card}
+      disabled={not @has_called}
+      on.click={@has_card = not @has_card}
+    >
+      <Icon name={icons.square_dot}/>
+      <span>"Gray card"</span>
+    </button>
+  </header>
+
+  gaze = Gaze { patch: progress.patch, is_close: @is_close, has_card: @has_card }
+
+  <div class="wall"><Picture wall={progress.wall_now()} gaze={gaze}/></div>
 }
 
-view Brief(progress: Progress) {
-  design = progress.wall.mural()
+view Title(progress: Progress) {
+  verb = if progress.round.job.fault is none { "Match" } else { "Rescue" }
   painted = patch_count - progress.wall.bare_patches().size
+  is_second_coat = not progress.round.is_over() and progress.wall.coats[progress.patch] is not none
 
-  <hgroup class="brief">
-    <h2>"Match the {design.patches[progress.patch].motif.noun()}"</h2>
-    <p>"{design.title} · {painted} of {patch_count} patches painted"</p>
+  <hgroup>
+    <h2>"{verb} the {progress.motif().noun()}"</h2>
+    <p>"{progress.wall.mural().title} · {painted} of {patch_count} patches painted"</p>
+    if is_second_coat { <p class="badge">"Second coat"</p> }
   </hgroup>
 }
 
-view Steps() {
-  <ol class="steps">
-    <li>
-      <b>"Look at the taped patch"</b>"Half of it was painted yesterday, and that bucket is gone."
-    </li>
-    <li>
-      <b>"Scoop from the cans"</b>
-      "Start with the light ones. Paint goes in, but it never comes back out."
-    </li>
-    <li>
-      <b>"Say when it matches"</b>
-      "Your mix goes on the other half, and the seam shows how close you got."
-    </li>
-  </ol>
+view FinishedWall(wall: Wall) {
+  <header>
+    <hgroup class="finished">
+      <h2>"{wall.mural().title} is finished!"</h2>
+      <p>"You matched {wall.matched_count()} of its {patch_count} patches."</p>
+    </hgroup>
+  </header>
+  <div class="wall"><Picture wall={wall}/></div>
+}
+
+view Noticed(log: [Entry]) {
+  <section class="noticed sheet">
+    <h3>"What we're watching for"</h3>
+    for watched in Fault.all { <HabitMarks log={log} fault={watched}/> }
+  </section>
 }

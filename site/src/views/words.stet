@@ -18,3 +18,9 @@ pub table diagnosis(fault: Fault) -> Str {
   :black    => "There's too much black in it."
   :surround => "That's just the way that the color around the patch pushes your eye."
 }
+
+pub table fault_name(fault: Fault) -> Str {
+  :blue     => "Overdoing the blue"
+  :black    => "Reaching for black"
+  :surround => "Fooled by the wall"
+}
