@@ -1,4 +1,5 @@
 // A round is a painter's work on one job, from the first scoop to the coat that stays on the wall.
+import ../paint/miss { Miss }
 import ../paint/pigment { Can }
 import ../paint/recipe { Recipe, capacity, tally }
 import ./fault { Fault, faults_in }
@@ -87,12 +88,9 @@ pub fn Round.scoops_dumped(self) -> Int {
   @attempts.sum(attempt => if attempt is :dumped(mix) { mix.total() } else { 0 })
 }
 
-// How many points off the bucket was after each of the painter's scoops.
-pub fn Round.trail(self) -> List<F64> {
-  List.filled_by(
-    @added.size,
-    at => @job.target.miss(@job.start.plus(tally(@added[..at + 1]))).points(),
-  )
+// How far off the bucket was after each of the painter's scoops.
+pub fn Round.trail(self) -> List<Miss> {
+  List.filled_by(@added.size, at => @job.target.miss(@job.start.plus(tally(@added[..at + 1]))))
 }
 
 // The faults that the painter showed by their own eye, which is up to their first call. After that

@@ -78,5 +78,5 @@ test "a rescue is judged only on its own fault, and only by a call" {
 
 test "the trail has the miss after each scoop" {
   trail = played(Job.fresh(leaf), [:yellow, :yellow, :blue, :yellow]).trail()
-  expect trail.map(points => points.round_to(1)) == [27.0, 27.0, 3.4, 0.0]
+  expect trail.map(gap => gap.points().round_to(1)) == [27.0, 27.0, 3.4, 0.0]
 }

@@ -12,7 +12,8 @@ const ceiling = 40.0
 pub view Trail(round: Round) {
   trail = round.trail()
   step = (width - 50.0) / F64(trail.size)
-  dots = List.filled_by(trail.size, at => (50.0 + step * (F64(at) + 0.5), height_of(trail[at])))
+  dots =
+    List.filled_by(trail.size, at => (50.0 + step * (F64(at) + 0.5), height_of(trail[at].points())))
   band = height_of(F64(tolerance) / units_per_point)
 
   <figure>
@@ -21,7 +22,7 @@ pub view Trail(round: Round) {
       class="trail"
       viewBox="0 0 {width} 80"
       role="img"
-      aria-label="Points off: {trail.map(points => points.to_fixed(1)).join(", ")}"
+      aria-label="Points off: {trail.map(miss => miss.points_text()).join(", ")}"
     >
       <rect y={band} width={width} height={80.0 - band} rx="4"/>
       <text x="7" y={floor}>"match"</text>
