@@ -1,6 +1,10 @@
-// The page's state. The views read it, and change it only by playing a move.
+// The page's state, which is saved in the browser after every move. The views read it, and change
+// it only by the functions here.
+import storage
 import ./drill/progress { Move, Progress }
 
-pub var current = Progress()
+live saved = storage.slot("progress", Progress())
 
-pub fn play(move: Move) { @current.play(move) }
+pub live current = @saved.value
+
+pub fn play(move: Move) { @saved.change(it => it.play(move)) }

@@ -1,4 +1,5 @@
 // A job is a target, and the bucket that the painter is handed for it.
+import json { Json }
 import random
 import ../paint/fix { is_fix, recipes_of }
 import ../paint/pigment { Can }
@@ -32,6 +33,8 @@ pub type Job {
   } else {
     @start.total() == 0
   }
+
+pub Job is Json
 
 pub fn Job.fresh(target: Target) -> Job {
   claim result.target == target and result.fault is none

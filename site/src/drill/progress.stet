@@ -1,4 +1,5 @@
 // All that a painter has done, and the moves that take it on.
+import json { Json }
 import ../murals/motif { Motif }
 import ../murals/mural { PatchNumber, all_patches }
 import ../paint/pigment { Can }
@@ -22,6 +23,8 @@ pub type Progress {
 }
   // The painter is judged against the very color that's on the wall.
   claim @round.job.target == @wall.target(@patch)
+
+pub Progress is Json
 
 pub fn Progress.new() -> Progress {
   wall = Wall {}

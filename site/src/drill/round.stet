@@ -1,4 +1,5 @@
 // A round is a painter's work on one job, from the first scoop to the coat that stays on the wall.
+import json { Json }
 import ../paint/miss { Miss }
 import ../paint/pigment { Can }
 import ../paint/recipe { Recipe, capacity, tally }
@@ -20,6 +21,8 @@ pub type Round {
   claim if @stage != :mixing {
     (@stage == :matched) == @job.target.accepts(@job.start.plus(tally(@added)))
   }
+
+pub Round is Json
 
 pub fn Round.new(job: Job) -> Round { Round { job } }
 

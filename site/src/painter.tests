@@ -1,0 +1,51 @@
+import test_tabs { css, open_tab }
+import ./steps { botch, call, scoop, text_of }
+
+with test_tabs
+
+test "a reload keeps the wall, the habits and a half-mixed rescue" {
+  tab = open_tab("/")
+  botch(tab, "bb")
+  botch(tab, "bb")
+  call(tab, "r")
+  scoop(tab, "w")
+  before = tab.screen()
+  tab.reload()
+  expect tab.screen() == before and tab.is_visible("Rescue the tree")
+  expect tab.count(css(".today")) == 2
+}
+
+test "two tabs share one bucket, and lose none of each other's scoops" {
+  (first, second) = (open_tab("/"), open_tab("/"))
+  scoop(first, "yyy")
+  scoop(second, "r")
+  call(first, "yy")
+  expect second.is_visible("It's a match!")
+  second.click("Carry on")
+  expect first.is_visible("Match the whale")
+}
+
+test "the drill goes on when nothing more can be saved" {
+  tab = open_tab("/")
+  scoop(tab, "y")
+  tab.set_storage_full(true)
+  call(tab, "yyyyr")
+  expect tab.is_visible("It's a match!")
+}
+
+test "a save that's damaged, or that breaks a rule, isn't loaded" {
+  (sound, damaged) = each(
+    (`{`, `[`),
+    (`"stage":"missed"`, `"stage":"matched"`),
+    (`"answer":{"white":0`, `"answer":{"white":9`),
+    (`"patch":0`, `"patch":1`),
+  )
+
+  tab = open_tab("/")
+  call(tab, "b")
+  text = tab.stored(:local, "progress") else panic("nothing was saved")
+  expect text.contains(sound)
+  tab.store(:local, "progress", text.replace(sound, damaged))
+  tab.reload()
+  expect tab.is_visible("Match the sun") and tab.is_visible("0 of 24 scoops")
+}
