@@ -20,9 +20,12 @@ html, body { background: var(--muted); }
   justify-content: space-between;
   gap: 0.25rem 1.5rem;
   margin-bottom: 1rem;
-  padding-block: 0.6rem;
+  padding-top: 0.5rem;
   border-bottom: 1px solid var(--border);
 }
+
+.masthead [role=tablist] { border: 0; box-shadow: none; }
+[role=tabpanel] { padding: 0; }
 
 .masthead h1 { display: flex; align-items: center; gap: 0.6rem; font-size: 1.3rem; }
 
@@ -44,6 +47,9 @@ html, body { background: var(--muted); }
   border-radius: var(--radius);
   background: var(--card);
 }
+
+.screen { display: grid; grid-template-columns: minmax(0, 1fr); gap: 1rem; }
+.screen > * + hgroup { margin-top: 1rem; }
 
 h1, h2, h3 { margin: 0; }
 h2 { font-family: var(--font-heading); font-size: 1.5rem; }

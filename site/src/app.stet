@@ -1,9 +1,42 @@
+import widgets/tabs
+import ./drill/fault { Fault }
 import ./painter
+import ./views/habit_cards { HabitCards }
 import ./views/mixing { Mixing }
 
+table Screen | label: Str {
+  wall       | "Wall"
+  habits     | "Habits"
+}
+
 view Page() {
+  var screen = Screen.wall
+
+  fn practice(drilled: Fault) {
+    painter.play(:practice(drilled))
+    @screen = :wall
+  }
+
   <div class="page">
-    <header class="masthead"><h1>"Mixing to Match the Wall"</h1></header>
-    <main><Mixing progress={painter.current}/></main>
+    <header class="masthead">
+      <h1>"Mixing to Match the Wall"</h1>
+      <tabs.Tabs
+        id="screens"
+        aria-label="Screens"
+        items={Screen.all}
+        selected={@screen}
+        on.select={@screen = value}
+      >
+        view label(tab) { {tab.label} }
+      </tabs.Tabs>
+    </header>
+    <main>
+      <tabs.Panel id="screens">
+        match @screen {
+          :wall => <Mixing progress={painter.current}/>
+          :habits => <HabitCards progress={painter.current} on.practice={practice(value)}/>
+        }
+      </tabs.Panel>
+    </main>
   </div>
 }

@@ -1,10 +1,13 @@
 // What the logbook says about a painter's habits.
+import ../paint/miss { Miss, Part }
 import ./entry { Entry }
 import ./fault { Fault }
 
 // A fault is a habit while it shows in this many of the latest rounds that tested for it.
 pub const slips_for_habit = 2
 pub const rounds_remembered = 5
+
+const calls_averaged = 20
 
 // Whether the painter slipped in each of those rounds, from the oldest. A fresh mix tests for every
 // fault, and a rescue only for its own.
@@ -34,4 +37,27 @@ pub fn worst(log: [Entry]) -> Fault? {
 
 fn last_drilled(log: [Entry], fault: Fault) -> Int {
   log.find_last_where(entry => entry.drilled == fault) else -1
+}
+
+// How a painter's first calls tend to go wrong in one part. `usual` is the commonest complaint,
+// with the number of calls that earned it.
+pub data Tendency { average_points: F64, usual: (Text, Int)? }
+
+// The first calls on the latest fresh mixes. A rescue starts off wrong in a way that the painter
+// didn't choose, so it's left out.
+pub fn first_misses(log: [Entry]) -> List<Miss> {
+  misses = log.filter(entry => entry.drilled is none).map(entry => entry.first_miss())
+  misses[max(misses.size - calls_averaged, 0)..]
+}
+
+pub fn tendency(misses: [Miss], part: Part) -> Tendency {
+  require misses.size > 0
+
+  complaints = misses.filter_map(miss => miss.complaint(part))
+  counted =
+    complaints.map(complaint => (complaint, Int(complaints.count(other => other == complaint))))
+  Tendency {
+    average_points: misses.sum(miss => miss.points_of(part).abs()) / F64(misses.size),
+    usual: counted.max_by(((_, times)) => times),
+  }
 }

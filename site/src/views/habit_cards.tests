@@ -1,0 +1,49 @@
+import test_tabs { css, open_tab }
+import ../steps { botch, call, follow_hints, scoop, text_of }
+
+with test_tabs
+
+test "any rescue can be asked for, and can be done" {
+  (button, trouble) = each(
+    ("Rescue a bucket from blue", "Someone overdid the blue"),
+    ("Rescue a bucket from black", "Someone reached for black"),
+    ("Rescue a fooled painter's bucket", "The wall fooled someone"),
+  )
+
+  tab = open_tab("/")
+  tab.click("Habits")
+  tab.click(button)
+  expect tab.is_visible(trouble)
+    and tab.is_visible("Another volunteer got this far, and then gave up.")
+  call(tab, "kkkk")
+  tab.click("Dump it")
+  follow_hints(tab)
+  expect tab.is_visible("It's a match!")
+
+  // A rescue says nothing about the painter's own eye.
+  tab.click("Habits")
+  expect tab.count(css(".eye")) == 0
+}
+
+test "a rescue can't replace a bucket that's been started" {
+  tab = open_tab("/")
+  scoop(tab, "y")
+  tab.click("Habits")
+  expect tab.is_disabled("Rescue a bucket from blue")
+  tab.click("Wall")
+  expect tab.is_visible("1 of 24 scoops")
+}
+
+test "the eye is judged by first calls, and opposite misses don't cancel out" {
+  tab = open_tab("/")
+  call(tab, "yr")  // The parts are -6.4, -4.13 and 2.05.
+  call(tab, "yyyy")
+  tab.click("Carry on")
+  botch(tab, "wbb")  // They're -13.0, 2.45 and 3.70.
+  call(tab, "wwyyyyb")
+  tab.click("Habits")
+  expect text_of(tab, ".eye h3 span") == "6.5 points | 2.2 points | 1.9 points"
+  expect text_of(tab, ".eye p")
+    == "It was too dark in 2 of 3. | It was too red in 1 of 3. | It was too vivid in 2 of 3."
+  expect tab.attribute(css("[data-fault=blue] .marks"), "aria-label") == "1 of the last 3"
+}
