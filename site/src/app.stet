@@ -2,11 +2,13 @@ import widgets/tabs
 import ./drill/fault { Fault }
 import ./painter
 import ./views/habit_cards { HabitCards }
+import ./views/logbook { Logbook }
 import ./views/mixing { Mixing }
 
 table Screen | label: Str {
   wall       | "Wall"
   habits     | "Habits"
+  logbook    | "Logbook"
 }
 
 view Page() {
@@ -14,6 +16,11 @@ view Page() {
 
   fn practice(drilled: Fault) {
     painter.play(:practice(drilled))
+    @screen = :wall
+  }
+
+  fn start_over() {
+    painter.start_over()
     @screen = :wall
   }
 
@@ -35,6 +42,7 @@ view Page() {
         match @screen {
           :wall => <Mixing progress={painter.current}/>
           :habits => <HabitCards progress={painter.current} on.practice={practice(value)}/>
+          :logbook => <Logbook log={painter.current.log} on.start_over={start_over()}/>
         }
       </tabs.Panel>
     </main>

@@ -8,3 +8,5 @@ live saved = storage.slot("progress", Progress())
 pub live current = @saved.value
 
 pub fn play(move: Move) { @saved.change(it => it.play(move)) }
+
+pub fn start_over() { @saved.set(Progress()) }

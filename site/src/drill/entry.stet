@@ -34,3 +34,7 @@ pub fn Entry.of_round(round: Round, number: Int, motif: Motif) -> Entry {
 }
 
 pub fn Entry.first_miss(self) -> Miss { @target.miss(@first_call) }
+
+pub fn Entry.is_matched(self) -> Bool { @target.accepts(@coat) }
+
+pub fn Entry.is_matched_at_once(self) -> Bool { @target.accepts(@first_call) }

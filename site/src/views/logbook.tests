@@ -1,0 +1,45 @@
+import test_tabs { css, open_tab }
+import ../steps { botch, call, scoop, text_of }
+
+with test_tabs
+
+test "an empty logbook says how to fill it" {
+  tab = open_tab("/")
+  tab.click("Logbook")
+  expect tab.is_visible("Finish a patch, and it will be written here.")
+  expect text_of(tab, ".stats dd") == "0 of 0 | 0 | 0"
+}
+
+test "the logbook lists each round, with the latest first" {
+  tab = open_tab("/")
+  call(tab, "yr")
+  scoop(tab, "kk")
+  tab.click("Dump it")
+  call(tab, "yyyyyr")
+  tab.click("Carry on")
+  botch(tab, "wbb")
+  call(tab, "wwyyyyb")
+  tab.click("Logbook")
+
+  expect text_of(tab, ".stats dd") == "2 of 3 | 1 | 4"
+  expect tab.texts(css("tbody :is(th, td)")).chunks(7).map(cells => cells.join(" | ")) == [
+    "Tree | 3 | Fresh | 0.0 off | Nothing | 0 | Matched on call 1",
+    "Whale | 2 | Fresh | 13.8 off | Too dark, too vivid and too blue | 0 | Seam left",
+    "Sun | 1 | Fresh | 7.9 off | Too dark, too red and too vivid | 4 | Matched on call 2",
+  ]
+}
+
+test "starting over asks first, and then erases everything" {
+  tab = open_tab("/")
+  botch(tab, "bb")
+  tab.click("Logbook")
+  tab.click("Start over")
+  tab.click("Cancel")
+  expect tab.is_visible("Seam left")
+
+  tab.click("Start over")
+  tab.click("Erase it all")
+  expect tab.is_visible("Match the sun")
+  tab.reload()
+  expect tab.is_visible("Match the sun") and tab.count(css(".today, .slip")) == 0
+}
