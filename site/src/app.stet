@@ -1,5 +1,7 @@
+import widgets/shortcuts
 import widgets/tabs
 import ./drill/fault { Fault }
+import ./keys
 import ./painter
 import ./views/habit_cards { HabitCards }
 import ./views/logbook { Logbook }
@@ -13,6 +15,12 @@ table Screen | label: Str {
 
 view Page() {
   var screen = Screen.wall
+  var listener = shortcuts.Listener()
+
+  fn press(event: KeyEvent) {
+    if @screen != :wall or event.repeat { return }
+    if @listener.press(event, keys.commands()) is some(move) { painter.play(move) }
+  }
 
   fn practice(drilled: Fault) {
     painter.play(:practice(drilled))
@@ -24,7 +32,7 @@ view Page() {
     @screen = :wall
   }
 
-  <div class="page">
+  <div class="page" on.keydown={press(event)}>
     <header class="masthead">
       <h1>"Mixing to Match the Wall"</h1>
       <tabs.Tabs

@@ -46,6 +46,10 @@
 .choices button { min-height: 2.9rem; font-size: 1rem; }
 .choices .primary { flex: 1; }
 
+.key :global(kbd kbd) { border-color: currentcolor; background: none; box-shadow: none; color: inherit; opacity: 0.65; }
+.key :global(kbd) { color: inherit; }
+
 @media (width < 56rem) {
   .bench { gap: 0.5rem; padding: 0.75rem; }
+  .key { display: none; }
 }

@@ -1,7 +1,9 @@
 // The gray bench, with the bucket, the cans and the painter's choices.
 import icons { Icon }
+import widgets/shortcuts { KeyCaps }
 import ../drill/fault { bench }
 import ../drill/round { Round }
+import ../keys { call_key, key_for }
 import ../paint/pigment { Can }
 import ../painter { play }
 import ./bucket { Bucket }
@@ -32,6 +34,7 @@ view Controls(round: Round) {
     <button class="primary" disabled={not round.can_call()} on.click={play(:call)}>
       <Icon name={icons.paintbrush}/>
       "It matches"
+      <span class="key" aria-hidden="true"><KeyCaps keys={call_key}/></span>
     </button>
   </div>
 }
@@ -55,6 +58,7 @@ view CanButton(can: Can, scoops: Int, is_open: Bool) {
       />
     </svg>
     {can.label}
+    <span class="key" aria-hidden="true"><KeyCaps keys={key_for(can)}/></span>
     if scoops > 0 { <span class="count">"{scoops}"</span> }
   </button>
 }

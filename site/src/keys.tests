@@ -1,0 +1,35 @@
+import test_tabs { open_tab }
+import ./steps { text_of }
+
+with test_tabs
+
+test "patch after patch can be done from the keyboard" {
+  tab = open_tab("/")
+  for key in ["y", "y", "y", "y", "y", "r", "m"] { tab.press(key) }
+  expect tab.is_visible("It's a match!") and tab.is_focused("Carry on")
+  for key in ["enter", "w", "b", "b", "k", "k", "k"] { tab.press(key) }
+  expect tab.is_visible("Match the whale") and text_of(tab, ".can .count") == "1 | 2 | 3"
+}
+
+test "the keys still work when the button that had the focus is disabled" {
+  tab = open_tab("/")
+  tab.press("y")
+  tab.click(each("It matches", "Dump it"))
+  tab.press("r")
+  expect text_of(tab, `[aria-label="Add red"] .count`) == "1"
+}
+
+test "a key that's held down adds just one scoop" {
+  tab = open_tab("/")
+  tab.key_down("k")
+  for _ in 0..3 { tab.key_repeat("k") }
+  expect tab.is_visible("1 of 24 scoops")
+}
+
+test "the keys do nothing while the bucket is out of sight" {
+  tab = open_tab("/")
+  tab.click("Habits")
+  tab.press("k")
+  tab.click("Wall")
+  expect tab.is_visible("0 of 24 scoops")
+}
