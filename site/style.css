@@ -40,6 +40,7 @@ html, body { background: var(--muted); }
 
 .sheet {
   display: grid;
+  grid-template-columns: minmax(0, 1fr);
   align-content: start;
   gap: 0.8rem;
   padding: 1rem 1.25rem;
@@ -50,6 +51,8 @@ html, body { background: var(--muted); }
 
 .screen { display: grid; grid-template-columns: minmax(0, 1fr); gap: 1rem; }
 .screen > * + hgroup { margin-top: 1rem; }
+
+.sheet table { --background: var(--card); }
 
 h1, h2, h3 { margin: 0; }
 h2 { font-family: var(--font-heading); font-size: 1.5rem; }

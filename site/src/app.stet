@@ -22,18 +22,24 @@ view Page() {
     if @listener.press(event, keys.commands()) is some(move) { painter.play(move) }
   }
 
+  // On a phone, the button that leads here may be far down its screen.
+  fn go_to_wall() {
+    @screen = :wall
+    Window.scroll_into_view("top")
+  }
+
   fn practice(drilled: Fault) {
     painter.play(:practice(drilled))
-    @screen = :wall
+    go_to_wall()
   }
 
   fn start_over() {
     painter.start_over()
-    @screen = :wall
+    go_to_wall()
   }
 
   <div class="page" on.keydown={press(event)}>
-    <header class="masthead">
+    <header id="top" class="masthead">
       <h1>"Mixing to Match the Wall"</h1>
       <tabs.Tabs
         id="screens"

@@ -62,3 +62,33 @@ test "a finished wall is scored, and leads to the next mural" {
   expect tab.is_visible("The Garden · 0 of 6 patches painted") and tab.count(css(".today")) == 0
   expect tab.count(css("[data-motif=tulip] .tape")) == 4
 }
+
+test "every screen fits a small phone, and a rescue starts with the wall in view" {
+  tab = open_tab("/")
+  tab.resize(340, 640)
+  botch(tab, "wyrbk")
+  call(tab, "wyrbk")
+  tab.click("Leave the seam")
+  for label in ["Wall", "Logbook", "Habits"] {
+    tab.click(label)
+    expect not tab.overflows_horizontally(css("html"))
+  }
+
+  tab.click("Rescue a fooled painter's bucket")
+  expect tab.bounding_box(css(".picture")).y >= 0.0
+}
+
+test "a double click doesn't skip the recipes" {
+  tab = open_tab("/")
+  scoop(tab, "y")
+  tab.double_click("It matches")
+  tab.double_click("Leave the seam")
+  expect tab.is_visible("Our recipe")
+  tab.double_click("Carry on")
+  expect tab.is_visible("Match the whale")
+}
+
+test "clicking at random breaks nothing" {
+  set_time_limit(120s)
+  open_tab("/").run_random_steps(80)
+}

@@ -39,7 +39,7 @@ pub fn Progress.can_practice(self) -> Bool { @round.is_over() or @round.is_untou
 
 // The fault that the next bucket will have, if it's a rescue. Rescues alternate with fresh mixes,
 // which show whether the habit has gone.
-pub fn Progress.next_drill(self) -> Fault? {
+fn Progress.next_drill(self) -> Fault? {
   if @round.job.fault is none { habits.worst(@log) } else { none }
 }
 

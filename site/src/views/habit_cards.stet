@@ -13,8 +13,9 @@ pub view HabitCards(progress: Progress, on.practice: Fault) {
     <hgroup>
       <h2>"Your habits"</h2>
       <p>
-        "A fault is a habit while it shows in {slips_for_habit} of your last {rounds_remembered} tries. "
-        "Until it's gone, every other bucket is a rescue."
+        "We go by your first call on each patch, and by what you dump before it. While a fault "
+        "shows in {slips_for_habit} of your last {rounds_remembered}, it's a habit, "
+        "and every other bucket is a rescue."
       </p>
     </hgroup>
     <div class="cards">
@@ -36,9 +37,8 @@ pub view HabitCards(progress: Progress, on.practice: Fault) {
       if misses.is_empty() {
         <p>"Paint a patch, and you'll see here which part of a color gets past you."</p>
       } else {
-        <p>
-          "How far off your first call was, on average, over {misses.size.with_noun("fresh mix", "fresh mixes")}."
-        </p>
+        mixes = misses.size.with_noun("fresh mix", "fresh mixes")
+        <p>"How far off your first call was, on average, over {mixes}."</p>
       }
     </hgroup>
     if not misses.is_empty() {

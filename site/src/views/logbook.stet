@@ -68,7 +68,7 @@ pub view Logbook(log: [Entry], on.start_over) {
       </div>
       <div><dt>"Scoops dumped"</dt><dd>"{log.sum(entry => entry.dumped)}"</dd></div>
     </dl>
-    <Lines log={log}/>
+    <div class="sheet"><Lines log={log}/></div>
     <dialog.ConfirmDialog/>
   </div>
 }

@@ -11,10 +11,10 @@
 
 @media (prefers-reduced-motion: no-preference) {
   .scene { transition: transform 0.6s; }
-  .today { animation: brush-on 0.45s ease-out; }
-  .tape { animation: brush-on 0.3s 3 alternate; }
+  .today { animation: fade-in 0.45s ease-out; }
+  .tape { animation: fade-in 0.3s 3 alternate; }
 }
 
-@keyframes brush-on {
+@keyframes fade-in {
   from { opacity: 0; }
 }

@@ -7,6 +7,7 @@ h3 { font-size: 1.2rem; }
 
 footer { display: flex; flex-wrap: wrap; align-items: center; gap: 0.3rem 0.75rem; min-height: 1.9rem; }
 footer:empty { display: none; }
+.give-up { display: flex; align-items: center; gap: 0.5rem; margin-inline-start: auto; }
 .diagnosis { font-weight: 600; }
 
 @media (width < 30rem) {

@@ -30,10 +30,6 @@ pub view Verdict(round: Round) {
         "Carry on"
         <Icon name={icons.arrow_right}/>
       </button>
-    } else if round.stage == :missed {
-      <button title="Keep this coat, and see the recipe" on.click={play(:leave)}>
-        "Leave the seam"
-      </button>
     }
   </header>
   <div class="gauges">
@@ -45,6 +41,11 @@ pub view Verdict(round: Round) {
       for shown in faults_in(called, target) { <p class="diagnosis">{diagnosis(shown)}</p> }
     }
     if not round.is_over() { <Hint key={round.added.size} round={round}/> }
+    if round.stage == :missed {
+      <p class="give-up muted">
+        "Stuck?" <button class="small" on.click={play(:leave)}>"Leave the seam"</button>
+      </p>
+    }
   </footer>
 }
 

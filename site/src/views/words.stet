@@ -16,7 +16,7 @@ pub fn capitalized(phrase: Str) -> Text {
 pub table diagnosis(fault: Fault) -> Str {
   :blue     => "There's too much blue in it."
   :black    => "There's too much black in it."
-  :surround => "That's just the way that the color around the patch pushes your eye."
+  :surround => "The color around the patch pushes your eye that way."
 }
 
 pub table fault_name(fault: Fault) -> Str {
