@@ -23,7 +23,13 @@
   user-select: none;
 }
 
-.can svg { width: 100%; max-width: 3.75rem; height: auto; transition: rotate 0.12s, translate 0.12s; }
+.can svg {
+  width: 100%;
+  max-width: 3.75rem;
+  height: auto;
+  transition: rotate 0.12s, translate 0.12s;
+}
+
 .can:enabled:hover { background: rgb(255 255 255 / 0.2); }
 .can:enabled:hover svg { translate: 0 -2px; }
 .can:enabled:active svg { rotate: -10deg; }
@@ -46,7 +52,14 @@
 .choices button { min-height: 2.9rem; font-size: 1rem; }
 .choices .primary { flex: 1; }
 
-.key :global(kbd kbd) { border-color: currentcolor; background: none; box-shadow: none; color: inherit; opacity: 0.65; }
+.key :global(kbd kbd) {
+  border-color: currentcolor;
+  background: none;
+  box-shadow: none;
+  color: inherit;
+  opacity: 0.65;
+}
+
 .key :global(kbd) { color: inherit; }
 
 @media (width < 56rem) {

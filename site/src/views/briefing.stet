@@ -8,7 +8,8 @@ pub view Briefing(progress: Progress) {
     if progress.round.job.fault is some(drilled) {
       <Step title={trouble(drilled)}>
         if habits.is_habit(progress.log, drilled) {
-          "You've done that {habits.recent_slips(progress.log, drilled)} times lately, so here's one to put right."
+          slips = habits.recent_slips(progress.log, drilled)
+          "You've done that {slips} times lately, so here's one to put right."
         } else {
           "Another volunteer got this far, and then gave up."
         }

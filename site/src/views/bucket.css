@@ -8,7 +8,14 @@ text { fill: #222; font-size: 15px; text-anchor: middle; }
 .swirl { fill: none; stroke-width: 9; stroke-linecap: round; stroke-dasharray: 1; opacity: 0; }
 
 .fullness { display: flex; align-items: center; gap: 0.6rem; }
-output { min-width: 6.6em; font-size: 0.85rem; font-variant-numeric: tabular-nums; text-align: end; }
+
+output {
+  min-width: 6.6em;
+  font-size: 0.85rem;
+  font-variant-numeric: tabular-nums;
+  text-align: end;
+}
+
 .slots { display: flex; flex: 1; gap: 2px; }
 .slots i { flex: 1; height: 0.9rem; border-radius: 2px; background: rgb(0 0 0 / 0.13); }
 

@@ -6,7 +6,14 @@
 .track { position: relative; height: 1.1rem; border-radius: 0.3rem; }
 
 .track::before, .track i { position: absolute; top: 50%; translate: -50% -50%; }
-.track::before { content: ""; left: 50%; width: 2px; height: 1.7rem; background: var(--foreground); }
+
+.track::before {
+  content: "";
+  left: 50%;
+  width: 2px;
+  height: 1.7rem;
+  background: var(--foreground);
+}
 
 .pin {
   width: 1.1rem;
@@ -18,4 +25,11 @@
   transition: left 0.4s;
 }
 
-.earlier { width: 0.5rem; height: 0.5rem; border: 1px solid #161616; border-radius: 50%; background: white; opacity: 0.7; }
+.earlier {
+  width: 0.5rem;
+  height: 0.5rem;
+  border: 1px solid #161616;
+  border-radius: 50%;
+  background: white;
+  opacity: 0.7;
+}

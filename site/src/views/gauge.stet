@@ -7,15 +7,14 @@ const reach = 10.0
 
 // Each of the `earlier` calls leaves a small mark, which shows whether the painter is closing in.
 pub view Gauge(part: Part, miss: Miss, earlier: [Miss]) {
+  remark = capitalized(miss.complaint(part) else "close")
   (low, high) = ends(part, miss)
   (left, right) = (part.shift(miss.target, -reach).rgb(), part.shift(miss.target, reach).rgb())
 
   <div class="gauge" data-part={part.name}>
     <p class="reading">
       <b>{part.label}</b>
-      <span>
-        "{capitalized(miss.complaint(part) else "close")} · {miss.points_of(part).abs().to_fixed(1)}"
-      </span>
+      <span>"{remark} · {miss.points_of(part).abs().to_fixed(1)}"</span>
     </p>
     <div
       class="track"

@@ -32,13 +32,7 @@ pub view Lesson(fault: Fault) {
         }
       }
     </svg>
-    <figcaption>
-      match fault {
-        :blue => "Blue is far stronger than it looks. These are six pale scoops with none, one, two and three of it. Add it last, a scoop at a time."
-        :black => "Black drains a color as it darkens it. The pink in the middle got one scoop of black on the left, and more red on the right."
-        :surround => "These two dots are the same paint. A color looks lighter beside dark, and yellower beside blue, so mix a little toward what's around it."
-      }
-    </figcaption>
+    <figcaption>{caption(fault)}</figcaption>
   </figure>
 }
 
@@ -46,5 +40,22 @@ pub view Lesson(fault: Fault) {
 view Stripes(mixes: [Recipe]) {
   for at, mix in mixes key at {
     <rect x={at * 120 / mixes.size} width="120" height="40" fill="{mix.color().rgb()}"/>
+  }
+}
+
+fn caption(fault: Fault) -> Str {
+  match fault {
+    :blue => """
+      Blue is far stronger than it looks. These are six pale scoops with none, one, two and three
+      of it. Add it last, a scoop at a time.
+      """
+    :black => """
+      Black drains a color as it darkens it. The pink in the middle got one scoop of black on the
+      left, and more red on the right.
+      """
+    :surround => """
+      These two dots are the same paint. A color looks lighter beside dark, and yellower beside
+      blue, so mix a little toward what's around it.
+      """
   }
 }

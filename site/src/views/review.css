@@ -5,4 +5,9 @@ dd { margin: 0; }
 .amounts { color: var(--muted-foreground); }
 
 .scoops { display: grid; grid-template-columns: repeat(24, 1fr); gap: 2px; width: 100%; }
-.scoops i { height: 1.1rem; border-radius: 3px; box-shadow: inset 0 0 0 1px rgb(128 128 128 / 0.5); }
+
+.scoops i {
+  height: 1.1rem;
+  border-radius: 3px;
+  box-shadow: inset 0 0 0 1px rgb(128 128 128 / 0.5);
+}

@@ -41,7 +41,8 @@ fn comparison(round: Round) -> Text {
   } else if extra == 0 {
     "You used as much paint as we did."
   } else {
-    "You used {extra.abs().with_noun("scoop", "scoops")} {if extra > 0 { "more" } else { "less" }} than we did."
+    direction = if extra > 0 { "more" } else { "less" }
+    "You used {extra.abs().with_noun("scoop", "scoops")} {direction} than we did."
   }
 
   needless = yours.cans().filter(can => ours.scoops_of(can) == 0).map(can => "{can.name}")
