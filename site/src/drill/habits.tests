@@ -51,3 +51,9 @@ test "the worse habit comes first, and equal ones take turns" {
   expect worst([both, both, rescued(:blue), fresh([])]) == some(:black)
   expect worst([both, both, rescued(:black), fresh([])]) == some(:blue)
 }
+
+test "the eye is judged by the latest twenty fresh mixes" {
+  wild = Entry { ..fresh([]), first_call: Recipe { white: 1 } }
+  misses = first_misses(List.filled(3, wild) + List.filled(19, fresh([])))
+  expect misses.size == 20 and tendency(misses, :lightness).usual == some(("too light", 1))
+}

@@ -43,7 +43,25 @@ test "the eye is judged by first calls, and opposite misses don't cancel out" {
   call(tab, "wwyyyyb")
   tab.click("Habits")
   expect text_of(tab, ".eye h3 span") == "6.5 points | 2.2 points | 1.9 points"
+  expect tab.attribute(css("meter[aria-label=Lightness]"), "value")?.first_bytes(4) == "6.46"
   expect text_of(tab, ".eye p")
     == "It was too dark in 2 of 3. | It was too red in 1 of 3. | It was too vivid in 2 of 3."
   expect tab.attribute(css("[data-fault=blue] .marks"), "aria-label") == "1 of the last 3"
+}
+
+test "a rescue on a patch that's already painted is called a second coat" {
+  tab = open_tab("/")
+  var labeled = List<Bool>()
+  for _ in 0..3 {
+    tab.click("Habits")
+    tab.click("Rescue a bucket from black")
+    labeled.push(tab.is_visible("Second coat"))
+    call(tab, "k")
+    tab.click("Leave the seam")
+    expect not tab.is_visible("Second coat")
+  }
+
+  // Only the cloud and the gull are dull enough to take any black.
+  expect labeled == [false, false, true]
+  expect tab.is_visible("The Harbor · 2 of 6 patches painted")
 }

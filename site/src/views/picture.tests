@@ -1,4 +1,6 @@
+import json
 import test_tabs { css, open_tab }
+import ../drill/progress { Progress }
 import ../steps { call, fill_of }
 
 test "the gray card waits for a call, and is put away for the next patch" with test_tabs {
@@ -24,4 +26,19 @@ test "the painter can step closer and back" with test_tabs {
   expect tab.attribute(css(".scene"), "style") == "transform: scale(2.4) translate(-430px, -98px);"
   tab.click("Step back")
   expect tab.attribute(css(".scene"), "style") == "transform: scale(1) translate(0px, 0px);"
+}
+
+test "a mural that has come round again is drawn in its new shades" with test_tabs {
+  var veteran = Progress()
+  while veteran.wall.number < 3 {
+    for can in veteran.round.job.answer.scoops() { veteran.play(:scoop(can)) }
+    veteran.play(:call)
+    veteran.play(:next)
+  }
+
+  tab = open_tab("/")
+  tab.store(:local, "progress", json.encode(veteran))
+  expect fill_of(tab, "[data-motif=sun] .yesterday") == "#e44b2cff"
+  call(tab, "yyyyyrrr")
+  expect fill_of(tab, "[data-motif=sun] .today") == "#e44b2cff" and tab.is_visible("It's a match!")
 }

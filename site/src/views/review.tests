@@ -33,3 +33,13 @@ test "the trail drops into the band at the first scoop that would have passed" {
   expect heights == ["19.1", "53.7", "59.7", "72"]
   expect tab.attribute(css(".trail rect"), "y") == "55.5"
 }
+
+test "a rescue compares only what was added" {
+  tab = open_tab("/")
+  tab.click("Habits")
+  tab.click("Rescue a bucket from blue")
+  expect tab.count(css(".slots .filled")) == 10
+  call(tab, "w".repeat(11))
+  expect text_of(tab, ".amounts") == "4 white, 6 blue | 11 white | 8 white"
+  expect text_of(tab, ".comparison") == "You used 3 scoops more than we did."
+}

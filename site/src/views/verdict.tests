@@ -53,3 +53,11 @@ test "a seam that's left stays on the wall" {
   expect tab.is_visible("Match the whale")
   expect fill_of(tab, "[data-motif=sun] .today") == "#e1412eff"
 }
+
+test "a gauge's colors run the way that its labels say" {
+  tab = open_tab("/")
+  call(tab, "y")
+  track = tab.attribute(css("[data-part=strength] .track"), "style") else ""
+  expect text_of(tab, "[data-part=strength] .ends span") == "duller | more vivid"
+  expect track.contains("90deg, rgb(192, 134, 111), rgb(236, 104, 40), ")
+}
