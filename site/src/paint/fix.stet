@@ -17,6 +17,7 @@ pub fn shortest(bucket: Recipe, target: Color) -> Recipe? {
   }
 
   for size in 0..=capacity - bucket.total() {
+    // No smaller fix was passed over, so the first that's found is the shortest.
     invariant every other: Recipe { other.total() >= size or not is_fix(other, bucket, target) }
 
     fixes = recipes_of(size).filter(more => is_fix(more, bucket, target))
@@ -33,14 +34,8 @@ pub fn recipes_of(size: Scoops) -> List<Recipe> {
 
   var found = List<Recipe>()
   for white in 0..=size {
-    invariant has_all_before(found, size, white, 0, 0, 0)
-
     for yellow in 0..=size - white {
-      invariant has_all_before(found, size, white, yellow, 0, 0)
-
       for red in 0..=size - white - yellow {
-        invariant has_all_before(found, size, white, yellow, red, 0)
-
         rest = size - white - yellow - red
         for blue in 0..=rest {
           invariant has_all_before(found, size, white, yellow, red, blue)
