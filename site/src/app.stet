@@ -1,5 +1,6 @@
 import widgets/shortcuts
 import widgets/tabs
+import widgets/tooltips
 import ./drill/fault { Fault }
 import ./keys
 import ./painter
@@ -60,5 +61,6 @@ view Page() {
         }
       </tabs.Panel>
     </main>
+    <tooltips.Tooltips/>
   </div>
 }

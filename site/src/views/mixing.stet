@@ -58,7 +58,7 @@ view WorkingWall(progress: Progress) {
     </button>
     <button
       class="ghost small"
-      title="After your first call, see the patch against the bench's gray"
+      data-tip="After your first call, see the patch against the bench's gray"
       aria-pressed={@has_card}
       disabled={not @has_called}
       on.click={@has_card = not @has_card}

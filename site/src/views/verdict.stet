@@ -43,7 +43,10 @@ pub view Verdict(round: Round) {
     if not round.is_over() { <Hint key={round.added.size} round={round}/> }
     if round.stage == :missed {
       <p class="give-up muted">
-        "Stuck?" <button class="small" on.click={play(:leave)}>"Leave the seam"</button>
+        "Stuck?"
+        <button class="small" data-tip="Keep this coat, and see our recipe" on.click={play(:leave)}>
+          "Leave the seam"
+        </button>
       </p>
     }
   </footer>

@@ -1,4 +1,4 @@
-import test_tabs { BrowserTab, css, open_tab }
+import test_tabs { BrowserTab, css, open_tab, wait }
 import ../steps { call, fill_of, scoop, text_of }
 
 with test_tabs
@@ -60,4 +60,12 @@ test "a gauge's colors run the way that its labels say" {
   track = tab.attribute(css("[data-part=strength] .track"), "style") else ""
   expect text_of(tab, "[data-part=strength] .ends span") == "duller | more vivid"
   expect track.contains("90deg, rgb(192, 134, 111), rgb(236, 104, 40), ")
+}
+
+test "leaving the seam explains itself" {
+  tab = open_tab("/")
+  call(tab, "y")
+  tab.hover("Leave the seam")
+  wait(1s)
+  expect tab.is_visible("Keep this coat, and see our recipe")
 }
