@@ -52,7 +52,9 @@ html, body { background: var(--muted); }
 .screen { display: grid; grid-template-columns: minmax(0, 1fr); gap: 1rem; }
 .screen > * + hgroup { margin-top: 1rem; }
 
-.sheet table { --background: var(--card); }
+.sheet p { margin-block: 0; }
+.sheet tr { --row-background: var(--card); }
+.sheet td { white-space: normal; }
 
 h1, h2, h3 { margin: 0; }
 h2 { font-family: var(--font-heading); font-size: 1.5rem; }

@@ -22,7 +22,7 @@ pub const harbor = Mural {
     stroke(cream, :fill, "M510 300a140 140 0 1 1 240 0Z"),
     stroke(cream, :dots(9), "M474 300a170 170 0 1 1 312 0"),
     stroke(amber, :dots(9), "M238 300a392 392 0 0 1 784 0"),
-    stroke(cream, :line(5), "M40 30h0M230 26h0M292 40h0M30 150h0M206 166h0M130 20h0M110 176h0"),
+    stroke(cream, :line(5), "M36 30h0M256 84h0M292 40h0M26 120h0M196 200h0M140 20h0M126 184h0"),
     stroke(teal, :fill, "M0 285H960V480H0Z"),
     stroke(cream, :line(6), "M550 302h160M580 322h100M610 342h40"),
     stroke(foam, :line(5), "M790 306q12-12 24 0t24 0t24 0M262 310q12-12 24 0t24 0"),
@@ -39,7 +39,7 @@ pub const harbor = Mural {
     patch(:whale, (776.0, 392.0, 144.0), navy, Recipe { white: 5, blue: 2 }),
     patch(:tree, (116.0, 342.0, 156.0), plum, Recipe { white: 2, yellow: 4, blue: 1 }),
     patch(:boat, (412.0, 376.0, 150.0), teal, Recipe { white: 5, yellow: 3, red: 1 }),
-    patch(:cloud, (140.0, 96.0, 170.0), dusk, Recipe { white: 7, red: 2, blue: 1 }),
+    patch(:cloud, (150.0, 94.0, 144.0), dusk, Recipe { white: 7, red: 2, blue: 1 }),
     patch(:gull, (392.0, 134.0, 104.0), coral, Recipe { white: 7, blue: 3, black: 1 }),
   ],
 }

@@ -1,6 +1,6 @@
 .mixing {
   display: grid;
-  grid-template: "title work" auto "wall work" auto "notes work" 1fr / minmax(0, 1fr) 25rem;
+  grid-template: "title work" auto "wall work" auto "notes work" 1fr / minmax(0, 1fr) min(25rem, 36%);
   gap: 0.75rem 1.5rem;
 }
 
