@@ -1,0 +1,115 @@
+// A save that no longer loads costs a painter everything, and `stet accept` takes `:same` on trust.
+// So these tests hold the page to what it has already saved. If one fails, don't edit a save or a
+// checksum to fit: undo the change, or give the saved type an upgrade.
+import crc
+import json
+import test_tabs { BrowserTab, css, open_tab }
+import ./drill/fault { Fault }
+import ./drill/progress { Progress }
+import ./drill/target { Target }
+import ./drill/wall { Wall }
+import ./murals/mural { all_patches }
+import ./paint/fix { recipes_of }
+import ./paint/recipe { Recipe }
+import ./steps { follow_hints, text_of }
+
+// The page wrote these in January 2027.
+const blue_rescue: Str = embed "old_saves/blue_rescue.json"
+const seam_left: Str = embed "old_saves/seam_left.json"
+const new_shades: Str = embed "old_saves/new_shades.json"
+const finished_wall: Str = embed "old_saves/finished_wall.json"
+
+fn open_save(save: Str) -> BrowserTab {
+  tab = open_tab("/")
+  tab.store(:local, "progress", save)
+  tab.reload()
+  tab
+}
+
+test "an old save is read with nothing lost" {
+  save = each(blue_rescue, seam_left, new_shades, finished_wall)
+  expect json.encode(json.decode<Progress>(save)) == save.trim()
+}
+
+test "an old save keeps its habits and its logbook, and its rescue can be finished" with test_tabs {
+  tab = open_save(blue_rescue)
+  expect tab.is_visible("Rescue the cloud") and text_of(tab, ".can .count") == "8 | 2 | 1"
+  expect text_of(tab, "[data-fault=blue] .badge") == "Habit" and tab.count(css(".slip")) == 4
+  follow_hints(tab)
+  tab.click("Logbook")
+  expect text_of(tab, ".stats dd") == "2 of 4 | 0 | 13"
+  expect text_of(tab, "tbody tr > :first-child") == "Cloud | Tree | Whale | Sun"
+}
+
+test "an old save keeps a seam that was just left" with test_tabs {
+  tab = open_save(seam_left)
+  expect tab.is_visible("Rescue the butterfly")
+  expect text_of(tab, ".amounts") == "5 white, 1 red, 3 blue, 1 black | 1 black | 5 white"
+  tab.click("Carry on")
+  expect tab.is_visible("Match the leaf") and tab.is_visible("The Garden · 2 of 6 patches painted")
+}
+
+test "an old save keeps a miss on a mural that has come round again" with test_tabs {
+  tab = open_save(new_shades)
+  expect tab.is_visible("Rescue the sun") and text_of(tab, ".can .count") == "1 | 1 | 10"
+  expect text_of(tab, ".diagnosis") == "The color around the patch pushes your eye that way."
+  tab.click("Logbook")
+  expect text_of(tab, ".stats dd") == "20 of 20 | 20 | 0"
+}
+
+test "an old save keeps a finished wall" with test_tabs {
+  expect text_of(open_save(finished_wall), ".finished > *")
+    == "The Harbor is finished! | You matched 5 of its 6 patches."
+}
+
+// Those saves are on four patches out of 180. The rest of these tests cover what any other save is
+// checked against as it loads: its patch, the colors of its buckets, and its rescue's fault.
+
+fn targets_of(mural: Int) -> List<Target> {
+  var targets = List<Target>()
+  for number in mural..30 by 3 { targets += all_patches.map(at => Wall { number }.target(at)) }
+
+  targets
+}
+
+fn buckets(fewest: Int, most: Int) -> List<Recipe> {
+  var found = List<Recipe>()
+  for size in fewest..=most { found += recipes_of(size) }
+
+  found
+}
+
+fn checksum(lines: [Text]) -> u32 { crc.crc32(0, lines.join("\n")) }
+
+test "every patch of every wall has the recipe and the surround that it was saved with" {
+  sums = [0, 1, 2].map(mural => checksum(targets_of(mural).map(target => {
+    (recipe, around) = (target.recipe, target.surround)
+    "{recipe.scoops().map(can => can.name).join(" ")} on {around.lightness} {around.a} {around.b}"
+  })))
+
+  expect sums == [1600947013, 2721608686, 3305531055]
+}
+
+test "every bucket has the color that it was saved with" {
+  colors = buckets(0, 24).map(bucket => bucket.color())
+  expect checksum(colors.map(color => "{color.lightness} {color.a} {color.b}")) == 543131346
+}
+
+test "every bucket that could be a rescue has the faults that it was saved with" {
+  set_time_limit(120s)
+  starts = buckets(6, 12).map(start => (start, start.color()))
+  sums = [0, 1, 2].map(mural => checksum(targets_of(mural).map(target => {
+    wanted = target.color()
+    var marks = ""
+    for (start, color) in starts {
+      if not (5.0 <= color.points_from(wanted) <= 14.0) { continue }
+      for fault in Fault.all {
+        marks += if fault.shows_in(start, target) { "x" } else { "." }
+      }
+    }
+
+    marks
+  })))
+
+  expect sums == [1350294104, 543119067, 3829680118]
+}
