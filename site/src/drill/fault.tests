@@ -43,3 +43,19 @@ test "the surround isn't blamed for a wild miss, or when it's the bench's own gr
   expect faults_in(Recipe { white: 7, black: 1 }, Target { recipe: stone, surround: bench })
     .is_empty()
 }
+
+test "the surround is blamed up to 12 points and 45 degrees, and no farther" {
+  (wanted, on_night) = (stone.color(), Target { recipe: stone, surround: night })
+  (lighter, redder, is_blamed) =
+    each((120, 0, true), (120, 1, false), (50, 50, true), (50, 51, false))
+  mix = Color { ..wanted, lightness: wanted.lightness + lighter, a: wanted.a + redder }
+  expect follows_illusion(mix, on_night) == is_blamed
+}
+
+// The claims about blame call held_back too, so they'd share a mistake in it.
+test "holding a paint back gives the color of a bucket with fewer scoops of it" {
+  mix = Recipe { white: 3, yellow: 2, red: 1, blue: 4, black: 4 }
+  quarters = each(0..4)
+  expect held_back(mix, :blue, F64(quarters) / 4.0) == Recipe { ..mix, blue: quarters }.color()
+  expect held_back(mix, :black, F64(quarters) / 4.0) == Recipe { ..mix, black: quarters }.color()
+}
