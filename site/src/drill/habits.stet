@@ -12,6 +12,8 @@ const calls_averaged = 20
 // Whether the painter slipped in each of those rounds, from the oldest. A fresh mix tests for every
 // fault, and a rescue only for its own.
 pub fn record(log: [Entry], fault: Fault) -> List<Bool> {
+  claim result == last_five_tests(log, fault).map(entry => entry.slips.has(fault))
+
   tested = log.filter(entry => entry.drilled is none or entry.drilled == fault)
   tested[max(tested.size - rounds_remembered, 0)..].map(entry => entry.slips.has(fault))
 }
@@ -20,7 +22,35 @@ pub fn recent_slips(log: [Entry], fault: Fault) -> Int {
   record(log, fault).count(has_slipped => has_slipped)
 }
 
-pub fn is_habit(log: [Entry], fault: Fault) -> Bool { recent_slips(log, fault) >= slips_for_habit }
+pub fn is_habit(log: [Entry], fault: Fault) -> Bool {
+  claim result == (last_five_tests(log, fault).count(entry => entry.slips.has(fault)) >= 2)
+
+  // Nobody is told that they have a habit for one slip.
+  claim if result { log.count(entry => entry.slips.has(fault)) >= 2 }
+
+  spec tests = log.filter(entry => entry.drilled is none or entry.drilled == fault)
+  prove last_five_tests(log, fault).count(entry => entry.slips.has(fault))
+    <= tests.count(entry => entry.slips.has(fault))
+  prove tests.count(entry => entry.slips.has(fault)) <= log.count(entry => entry.slips.has(fault))
+  recent_slips(log, fault) >= slips_for_habit
+}
+
+spec fn last_five_tests(log: [Entry], fault: Fault) -> [Entry] {
+  tests = log.filter(entry => entry.drilled is none or entry.drilled == fault)
+  if tests.size <= 5 { tests } else { tests[tests.size - 5..] }
+}
+
+// However bad the past has been, a painter can shake a habit off.
+pub proof fn four_clean_mixes_end_a_habit(
+  past: [Entry],
+  clean: [Entry],
+  log: [Entry],
+  fault: Fault,
+) {
+  require log == past + clean, clean.size >= 4
+  require every entry in clean { entry.drilled is none and not entry.slips.has(fault) }
+  claim not is_habit(log, fault)
+}
 
 // The habit that most needs drilling. Habits that are equally bad take turns.
 pub fn worst(log: [Entry]) -> Fault? {

@@ -46,7 +46,7 @@ pub fn Round.scoop(edit self, can: Can) {
   claim if old @is_over() or old @mix().total() == capacity {
     identical(self, old self)
   } else {
-    @added == old @added + [can] and @stage == :mixing
+    @added == old @added + [can] and @stage == :mixing and @attempts == old @attempts
   }
 
   if not @can_scoop() { return }
@@ -58,6 +58,7 @@ pub fn Round.call(edit self) {
   claim @job == old @job and @added == old @added
   claim if old @can_call() {
     @stage == if @mix().color().matches(@job.target.color()) { :matched } else { :missed }
+      and @attempts == old @attempts + [:called(@mix())]
   } else {
     identical(self, old self)
   }
@@ -73,6 +74,11 @@ pub fn Round.dump(edit self) {
   // However badly it has gone, the painter can get back to a bucket that can be saved.
   claim if not old @is_over() { @mix() == @job.start and not @is_over() }
   claim @job == old @job
+  claim if old @is_over() or old @added.is_empty() {
+    identical(self, old self)
+  } else {
+    @attempts == old @attempts + [:dumped(old @mix())]
+  }
 
   if not @can_dump() { return }
   self = Round { job: @job, attempts: @attempts + [:dumped(@mix())] }
@@ -80,6 +86,9 @@ pub fn Round.dump(edit self) {
 
 // Gives up after a miss, and leaves that coat on the wall.
 pub fn Round.leave(edit self) {
+  claim @job == old @job and @added == old @added and @attempts == old @attempts
+  claim @stage == if old @stage == :missed { :left } else { old @stage }
+
   if @stage == :missed { @stage = :left }
 }
 
@@ -99,8 +108,28 @@ pub fn Round.trail(self) -> List<Miss> {
 // The faults that the painter showed by their own eye, which is up to their first call. After that
 // they're following the page's advice.
 pub fn Round.slips(self) -> List<Fault> {
+  claim every fault: Fault {
+    result.has(fault)
+      == any at in 0..@attempts.size { @is_by_eye(at) and @is_evidence(@attempts[at], fault) }
+  }
+
+  // Nothing is held against a painter who gets it right at once, or against a rescuer for a fault
+  // that the rescue wasn't about.
+  claim if @attempts.first() is some(:called(mix)) and @job.target.accepts(mix) {
+    result.is_empty()
+  }
+
+  claim if @job.fault is some(drilled) {
+    every slip in result { slip == drilled }
+  }
+
   var shown = List<Fault>()
-  for attempt in @attempts {
+  for done, attempt in @attempts {
+    invariant @is_by_eye(done)
+    invariant every fault: Fault {
+      shown.has(fault) == any at in 0..done { @is_evidence(@attempts[at], fault) }
+    }
+
     match attempt {
       :dumped(mix) => shown += @faults_behind_dump(mix)
       :called(mix) => {
@@ -113,9 +142,26 @@ pub fn Round.slips(self) -> List<Fault> {
   Fault.all.filter(fault => shown.has(fault) and (@job.fault is none or @job.fault == fault))
 }
 
+// Whether no call came before this attempt.
+spec fn Round.is_by_eye(self, at: Int) -> Bool {
+  every earlier, attempt in @attempts { earlier >= at or attempt is :dumped(_) }
+}
+
+// Whether the attempt counts against the painter for this fault, if it was made by eye.
+spec fn Round.is_evidence(self, attempt: Attempt, fault: Fault) -> Bool {
+  is_fresh = @job.fault is none
+  match attempt {
+    :called(mix) => (is_fresh or @job.fault == fault) and fault.shows_in(mix, @job.target)
+    :dumped(mix) =>
+      is_fresh and mix.total() >= 2 and fault != :surround and fault.shows_in(mix, @job.target)
+  }
+}
+
 // Dumping a rescue bucket shows only the fault that it came with, and dumping a single scoop shows
 // only a slip of the hand. Nobody who dumps a bucket has been fooled into thinking that it matches.
 fn Round.faults_behind_dump(self, mix: Recipe) -> List<Fault> {
+  claim every fault: Fault { result.has(fault) == @is_evidence(:dumped(mix), fault) }
+
   if @job.fault is not none or mix.total() == 1 { return [] }
   faults_in(mix, @job.target).filter(fault => fault != :surround)
 }

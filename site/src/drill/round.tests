@@ -80,3 +80,20 @@ test "the trail has the miss after each scoop" {
   trail = played(Job.fresh(leaf), [:yellow, :yellow, :blue, :yellow]).trail()
   expect trail.map(gap => gap.points().round_to(1)) == [27.0, 27.0, 3.4, 0.0]
 }
+
+test "dumping two scoops is evidence" {
+  var round = Round(Job.fresh(leaf))
+  round.scoop_all([:yellow, :black])
+  round.dump()
+  expect round.slips() == [:black]
+}
+
+test "every dump before the first call counts, and a fault that's repeated is one slip" {
+  var round = Round(Job.fresh(leaf))
+  for can in [Can.black, Can.blue, Can.black] {
+    round.scoop_all([can, can])
+    round.dump()
+  }
+
+  expect round.slips() == [:blue, :black]
+}
