@@ -38,6 +38,7 @@ test "a save that's damaged, or that breaks a rule, isn't loaded" {
     (`{`, `[`),
     (`"stage":"missed"`, `"stage":"matched"`),
     (`"answer":{"white":0`, `"answer":{"white":9`),
+    (`"called"`, `"dumped"`),
     (`"patch":0`, `"patch":1`),
   )
 

@@ -19,6 +19,9 @@ pub data Entry {
 }
 
 pub fn Entry.of_round(round: Round, number: Int, motif: Motif) -> Entry {
+  proved require round.is_over()
+  claim result.number == number and result.motif == motif and result.is_true_of(round)
+
   calls = round.calls()
   Entry {
     number,
@@ -31,6 +34,18 @@ pub fn Entry.of_round(round: Round, number: Int, motif: Motif) -> Entry {
     dumped: round.scoops_dumped(),
     slips: round.slips(),
   }
+}
+
+pub spec fn Entry.is_true_of(self, round: Round) -> Bool {
+  calls = round.attempts.filter(attempt => attempt is :called(_))
+  calls.first() == some(:called(@first_call))
+    and @target == round.job.target
+    and @drilled == round.job.fault
+    and @coat == round.mix()
+    and @calls == calls.size
+    and @dumped
+      == round.attempts.sum(attempt => if attempt is :dumped(mix) { mix.total() } else { 0 })
+    and @slips == round.slips()
 }
 
 pub fn Entry.first_miss(self) -> Miss { @target.miss(@first_call) }

@@ -62,6 +62,32 @@ pub fn Progress.play(edit self, move: Move) {
     habits.is_habit(old @log, drilled)
   }
 
+  // A scoop goes in the bucket, a call is judged by its color, and a dump gives the job back.
+  claim if move is :scoop(can) and not old @round.is_over() and old @round.mix().total() < 24 {
+    @round.job == old @round.job and @round.added == old @round.added + [can]
+  }
+
+  claim if move == :call and old @round.stage == :mixing and old @round.added.size > 0 {
+    @round.added == old @round.added
+      and @round.stage
+        == if @wall.target(@patch).accepts(@round.mix()) { :matched } else { :missed }
+  }
+
+  claim if move == :dump and not old @round.is_over() {
+    @round.job == old @round.job and @round.mix() == @round.job.start
+  }
+
+  // A round is logged, and its coat goes on the wall, at the move that ends it. Nothing else
+  // changes the logbook.
+  claim if @round.is_over() and not old @round.is_over() {
+    @has_logged(old self)
+  } else {
+    @log == old @log
+  }
+
+  // It can't be logged twice, since it then stays as it is until a new round takes its place.
+  claim if old @round.is_over() { self == old self or @round.is_untouched() }
+
   was_over = @round.is_over()
   match move {
     :scoop(can) => @round.scoop(can)
@@ -75,7 +101,25 @@ pub fn Progress.play(edit self, move: Move) {
   if @round.is_over() and not was_over { @finish() }
 }
 
+// The logbook has gained just this round, and has lost only what's over a hundred rounds old. The
+// wall has gained just this coat.
+spec fn Progress.has_logged(self, before: Progress) -> Bool {
+  entry = @log.last() else return false
+  kept = if before.log.size < 100 { before.log[..] } else { before.log[1..] }
+  @log == kept + [entry]
+    and entry.is_true_of(@round)
+    and entry.number == (before.log.last()?.number else 0) + 1
+    and entry.motif == @wall.mural().patches[@patch].motif
+    and (@wall.number, @patch) == (before.wall.number, before.patch)
+    and every at, coat in @wall.coats {
+      coat == if at == @patch { some(entry.coat) } else { before.wall.coats[at] }
+    }
+}
+
 fn Progress.finish(edit self) {
+  proved require @round.is_over()
+  claim @round == old @round and @has_logged(old self)
+
   @log.push(Entry.of_round(@round, @rounds_played() + 1, @motif()))
   if @log.size > log_size { @log.remove(0) }
   @wall.coats[@patch] = @round.mix()

@@ -22,6 +22,12 @@ pub type Round {
     (@stage == :matched) == @job.target.accepts(@job.start.plus(tally(@added)))
   }
 
+  // It's also the verdict on the latest call, which is the one that the gauges show. So a round
+  // can't end without a call.
+  claim if @stage != :mixing {
+    @attempts.last() == some(:called(@job.start.plus(tally(@added))))
+  }
+
 pub Round is Json
 
 pub fn Round.new(job: Job) -> Round { Round { job } }
@@ -93,6 +99,8 @@ pub fn Round.leave(edit self) {
 }
 
 pub fn Round.calls(self) -> List<Recipe> {
+  claim result.map(mix => Attempt.called(mix)) == @attempts.filter(attempt => attempt is :called(_))
+
   @attempts.filter_map(attempt => if attempt is :called(mix) { some(mix) } else { none })
 }
 
