@@ -127,11 +127,7 @@ fn Progress.finish(edit self) {
 
 fn Progress.deal(edit self, drilled: Fault?) {
   wall = if @wall.is_finished() { @wall.next() } else { @wall }
-  rescue = if drilled is some(fault) {
-    find_rescue(wall, fault, @patch, @rounds_played())
-  } else {
-    none
-  }
+  rescue = if drilled is some(fault) { @find_rescue(wall, fault) } else { none }
 
   bare = wall.bare_patches()[0]
   (patch, job) = rescue else (bare, Job.fresh(wall.target(bare)))
@@ -140,10 +136,24 @@ fn Progress.deal(edit self, drilled: Fault?) {
 
 // A rescue goes to a bare patch if one suits the fault. Otherwise the painted ones take turns to
 // get a second coat.
-fn find_rescue(wall: Wall, drilled: Fault, latest: PatchNumber, seed: Int) -> (PatchNumber, Job)? {
-  for patch in all_patches.sorted_by(at => (wall.coats[at] is not none, at <= latest)) {
-    if Job.rescue(wall.target(patch), drilled, seed) is some(job) { return (patch, job) }
+fn Progress.find_rescue(self, wall: Wall, drilled: Fault) -> (PatchNumber, Job)? {
+  for patch in all_patches.sorted_by(at => @place_in_line(wall, at)) {
+    if Job.rescue(wall.target(patch), drilled, @rounds_played()) is some(job) {
+      return (patch, job)
+    }
   }
 
   none
+}
+
+// The bare patches come first, going round from the current one. Then come the painted ones, from
+// the oldest coat, with the current patch last.
+fn Progress.place_in_line(self, wall: Wall, patch: PatchNumber) -> (Bool, Int) {
+  if wall.coats[patch] is none {
+    return (false, if patch > @patch { 0 } else { 1 })
+  }
+
+  if patch == @patch { return (true, @log.size) }
+  motif = wall.mural().patches[patch].motif
+  (true, @log.find_last_where(entry => entry.motif == motif) else -1)
 }

@@ -79,3 +79,45 @@ test "a patch can't be skipped" {
   progress.play(each(Move.next, Move.practice(:blue)))
   expect progress == begun
 }
+
+// The patches that the next rescues from black land on, if the painter asks for each and does it.
+fn Progress.practice_black(edit self, times: Int) -> List<Int> {
+  var patches = List<Int>()
+  for _ in 0..times {
+    @play(:practice(:black))
+    patches.push(@patch)
+    @call_with(@round.job.answer)
+  }
+
+  patches
+}
+
+test "painted patches take turns for a second coat" {
+  var progress = Progress()
+  expect progress.practice_black(6) == [4, 5, 4, 5, 4, 5]
+  progress.play(:next)
+  while progress.wall.number == 0 { progress.solve() }
+  expect progress.practice_black(10) == [2, 3, 4, 5, 2, 3, 4, 5, 2, 3]
+}
+
+test "second coats still take turns with fresh mixes between them" {
+  var progress = Progress()
+  while progress.wall.number < 3 { progress.botch(Recipe { black: 4 }) }
+
+  var patches = List<Int>()
+  while progress.wall.number == 3 {
+    patches.push(progress.patch)
+    progress.botch(Recipe { black: 4 })
+  }
+
+  expect patches == [4, 0, 5, 1, 4, 2, 5, 3]
+}
+
+test "asking again for a rescue moves it to another patch, whether bare or painted" {
+  var progress = Progress()
+  _ = progress.practice_black(each(0, 2))
+  for expected in [4, 5, 4] {
+    progress.play(:practice(:black))
+    expect progress.patch == expected
+  }
+}

@@ -29,3 +29,8 @@ test "when a mural comes round again, most of its old recipes no longer pass" {
 test "the last wall leads back to the first" {
   expect Wall { number: wall_count - 1 }.next() == Wall {}
 }
+
+test "no two patches share a motif, since the logbook knows them by that" {
+  motifs = designs.flat_map(design => design.patches.map(patch => patch.motif))
+  expect Set.of(motifs).size == motifs.size
+}
