@@ -3,7 +3,7 @@ import json { Json }
 import random
 import ../paint/fix { is_fix, recipes_of }
 import ../paint/pigment { Can }
-import ../paint/recipe { Recipe, capacity }
+import ../paint/recipe { Recipe, capacity, tally }
 import ./fault { Fault }
 import ./target { Target }
 
@@ -46,20 +46,87 @@ pub fn Job.fresh(target: Target) -> Job {
 // if the target has no such bucket, as a clear yellow has none with black in it.
 pub fn Job.rescue(target: Target, drilled: Fault, seed: Int) -> Job? {
   claim if result is some(job) { job.target == target and job.fault == some(drilled) }
+  claim (result is not none) == suits(target, drilled)
+
+  // The bucket is from a quarter to half full, is plainly off, and leaves two scoops to spare.
+  claim if result is some(job) {
+    6 <= job.start.total() <= 12
+      and 5.0 <= target.miss(job.start).points() <= 14.0
+      and job.start.total() + job.answer.total() <= 22
+  }
 
   var rng = random.new(seed)
   start = try rng.choice(spoiled_buckets(target, drilled))
+  proof can_be_mended(start, target, drilled)
   Job { target, start, answer: try fix.shortest(start, target.color()), fault: drilled }
 }
 
+// Whether any bucket would make a rescue from this fault.
+pub spec fn suits(target: Target, drilled: Fault) -> Bool {
+  any start: Recipe { is_spoiled(start, target, drilled) }
+}
+
+spec fn is_spoiled(start: Recipe, target: Target, drilled: Fault) -> Bool {
+  6 <= start.total() <= 12
+    and 5.0 <= start.color().points_from(target.color()) <= 14.0
+    and drilled.shows_in(start, target)
+    and any whole: Recipe {
+      whole.total() == 22 and is_part_of(start, whole) and target.accepts(whole)
+    }
+}
+
+proof fn can_be_mended(start: Recipe, target: Target, drilled: Fault) {
+  require is_spoiled(start, target, drilled)
+  claim any more: Recipe {
+    is_fix(more, start, target.color()) and start.total() + more.total() == 22
+  }
+
+  prove every whole: Recipe {
+    if whole.total() == 22 and is_part_of(start, whole) and target.accepts(whole) {
+      any more: Recipe {
+        is_fix(more, start, target.color()) and start.total() + more.total() == 22
+      }
+    }
+  } by {
+    rest = Recipe {
+      white: whole.white - start.white,
+      yellow: whole.yellow - start.yellow,
+      red: whole.red - start.red,
+      blue: whole.blue - start.blue,
+      black: whole.black - start.black,
+    }
+
+    prove start.plus(rest) == whole
+    prove is_fix(rest, start, target.color())
+  }
+}
+
+// A search that's quick enough for the build to make on every wall. It tries only the smallest
+// parts of the target's own recipe, scaled up, so it can miss a rescue that Job.rescue would find.
+pub fn plainly_suits(target: Target, drilled: Fault) -> Bool {
+  claim if result { suits(target, drilled) }
+
+  (scoops, size) = (target.recipe.scoops(), capacity - spare_scoops)
+  whole = tally(List.filled_by(size, at => scoops[(2 * at + 1) * scoops.size / (2 * size)]))
+  target.accepts(whole) and recipes_of(fewest_scoops).any(start => {
+    is_part_of(start, whole)
+      and smallest_miss <= start.color().points_from(target.color()) <= largest_miss
+      and drilled.shows_in(start, target)
+  })
+}
+
 fn spoiled_buckets(target: Target, drilled: Fault) -> List<Recipe> {
-  claim every start in result { drilled.shows_in(start, target) }
+  claim every start: Recipe { result.has(start) == is_spoiled(start, target, drilled) }
 
   wanted = target.color()
   matching = recipes_of(capacity - spare_scoops).filter(mix => mix.color().matches(wanted))
 
   var spoiled = List<Recipe>()
   for size in fewest_scoops..=most_scoops {
+    invariant every start: Recipe {
+      spoiled.has(start) == (start.total() < size and is_spoiled(start, target, drilled))
+    }
+
     spoiled += recipes_of(size).filter(start => {
       smallest_miss <= start.color().points_from(wanted) <= largest_miss
         and matching.any(whole => is_part_of(start, whole))

@@ -6,8 +6,9 @@ import ../paint/pigment { Can }
 import ./entry { Entry }
 import ./fault { Fault }
 import ./habits
-import ./job { Job }
+import ./job { Job, suits }
 import ./round { Round }
+import ./survey { every_wall_has_every_rescue }
 import ./wall { Wall }
 
 // The logbook keeps this many of the latest rounds.
@@ -62,6 +63,18 @@ pub fn Progress.play(edit self, move: Move) {
     habits.is_habit(old @log, drilled)
   }
 
+  // A habit always brings a rescue after a fresh mix, and a rescue is followed by a fresh mix.
+  spec has_habit = any watched: Fault { habits.is_habit(old @log, watched) }
+  claim if move == :next and old @round.is_over() {
+    @round.is_untouched()
+      and (@round.job.fault is not none) == (has_habit and old @round.job.fault is none)
+  }
+
+  // Between buckets, a painter who asks for a rescue gets that very one.
+  claim if move is :practice(asked) and (old @round.is_over() or old @round.is_untouched()) {
+    @round.is_untouched() and @round.job.fault == some(asked)
+  }
+
   // A scoop goes in the bucket, a call is judged by its color, and a dump gives the job back.
   claim if move is :scoop(can) and not old @round.is_over() and old @round.mix().total() < 24 {
     @round.job == old @round.job and @round.added == old @round.added + [can]
@@ -85,7 +98,13 @@ pub fn Progress.play(edit self, move: Move) {
     @log == old @log
   }
 
-  // It can't be logged twice, since it then stays as it is until a new round takes its place.
+  // No other move changes the wall, except to go on from one that's finished.
+  claim if old @round.is_over() or not @round.is_over() {
+    @wall == old @wall
+      or (@wall == old @wall.next() and every coat in old @wall.coats { coat is not none })
+  }
+
+  // A round can't be logged twice, since once it's over it stays so until a new one is dealt.
   claim if old @round.is_over() { self == old self or @round.is_untouched() }
 
   was_over = @round.is_over()
@@ -126,21 +145,49 @@ fn Progress.finish(edit self) {
 }
 
 fn Progress.deal(edit self, drilled: Fault?) {
-  wall = if @wall.is_finished() { @wall.next() } else { @wall }
-  rescue = if drilled is some(fault) { @find_rescue(wall, fault) } else { none }
+  claim @round.job.fault == drilled and @round == Round(@round.job) and @log == old @log
+  claim @wall == if old @wall.is_finished() { old @wall.next() } else { old @wall }
+  claim if drilled is none { @wall.coats[@patch] is none }
 
-  bare = wall.bare_patches()[0]
-  (patch, job) = rescue else (bare, Job.fresh(wall.target(bare)))
+  wall = if @wall.is_finished() { @wall.next() } else { @wall }
+  (patch, job) = if drilled is some(fault) {
+    @find_rescue(wall, fault) else panic("every wall has every rescue")
+  } else {
+    bare = wall.bare_patches()[0]
+    (bare, Job.fresh(wall.target(bare)))
+  }
+
   self = Progress { wall, patch, round: Round(job), log: @log }
 }
 
 // A rescue goes to a bare patch if one suits the fault. Otherwise the painted ones take turns to
 // get a second coat.
 fn Progress.find_rescue(self, wall: Wall, drilled: Fault) -> (PatchNumber, Job)? {
-  for patch in all_patches.sorted_by(at => @place_in_line(wall, at)) {
-    if Job.rescue(wall.target(patch), drilled, @rounds_played()) is some(job) {
-      return (patch, job)
+  claim result is some((patch, job))
+    and job.fault == some(drilled)
+    and job.target == wall.target(patch)
+
+  // A coat is never painted over while a bare patch would do.
+  claim if result is some((patch, _)) and wall.coats[patch] is not none {
+    every other in all_patches {
+      wall.coats[other] is not none or not suits(wall.target(other), drilled)
     }
+  }
+
+  proof every_wall_has_every_rescue(wall, drilled)
+  seed = @rounds_played()
+  line = all_patches.sorted_by(at => @place_in_line(wall, at))
+  prove every other in all_patches { line.has(other) }
+  prove every later in 0..line.size {
+    every earlier in 0..later {
+      wall.coats[line[earlier]] is none or wall.coats[line[later]] is not none
+    }
+  }
+
+  for turn, patch in line {
+    invariant every passed in 0..turn { not suits(wall.target(line[passed]), drilled) }
+
+    if Job.rescue(wall.target(patch), drilled, seed) is some(job) { return (patch, job) }
   }
 
   none
@@ -149,6 +196,8 @@ fn Progress.find_rescue(self, wall: Wall, drilled: Fault) -> (PatchNumber, Job)?
 // The bare patches come first, going round from the current one. Then come the painted ones, from
 // the oldest coat, with the current patch last.
 fn Progress.place_in_line(self, wall: Wall, patch: PatchNumber) -> (Bool, Int) {
+  claim result.0 == (wall.coats[patch] is not none)
+
   if wall.coats[patch] is none {
     return (false, if patch > @patch { 0 } else { 1 })
   }
