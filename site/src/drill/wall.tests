@@ -9,10 +9,11 @@ test "every wall has a rescue for every fault" {
   }
 }
 
-test "every patch of every wall uses the cans that it was drawn with" {
+test "every patch of every wall has the cans and the surround that it was drawn with" {
   wall = Wall { number: each(0..wall_count) }
   for patch in all_patches {
     expect wall.target(patch).recipe.cans() == wall.mural().patches[patch].target.recipe.cans()
+    expect wall.target(patch).surround == wall.mural().patches[patch].target.surround
   }
 }
 
