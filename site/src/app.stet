@@ -1,3 +1,4 @@
+import widgets/dialog
 import widgets/shortcuts
 import widgets/tabs
 import widgets/tooltips
@@ -7,6 +8,9 @@ import ./painter
 import ./views/habit_cards { HabitCards }
 import ./views/logbook { Logbook }
 import ./views/mixing { Mixing }
+
+// Nothing starts a painter over unless they've said yes to a dialog first.
+claim before painter.start_over() { dialog.confirm returned true }
 
 table Screen | label: Str {
   wall       | "Wall"
@@ -34,11 +38,6 @@ view Page() {
     go_to_wall()
   }
 
-  fn start_over() {
-    painter.start_over()
-    go_to_wall()
-  }
-
   <div class="page" on.keydown={press(event)}>
     <header id="top" class="masthead">
       <h1>"Mixing to Match the Wall"</h1>
@@ -57,7 +56,7 @@ view Page() {
         match @screen {
           :wall => <Mixing progress={painter.current}/>
           :habits => <HabitCards progress={painter.current} on.practice={practice(value)}/>
-          :logbook => <Logbook log={painter.current.log} on.start_over={start_over()}/>
+          :logbook => <Logbook log={painter.current.log} on.start_over={go_to_wall()}/>
         }
       </tabs.Panel>
     </main>

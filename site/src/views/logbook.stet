@@ -4,6 +4,7 @@ import extra/data_table { column }
 import widgets/dialog
 import ../drill/entry { Entry }
 import ../drill/progress { log_size }
+import ../painter
 import ./seam { Seam }
 import ./words { capitalized, listed }
 
@@ -45,6 +46,7 @@ pub view Logbook(log: [Entry], on.start_over) {
       accept: "Erase it all",
       is_destructive: true,
     ) {
+      painter.start_over()
       await on.start_over()
     }
   }
