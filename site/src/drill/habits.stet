@@ -29,8 +29,6 @@ pub fn is_habit(log: [Entry], fault: Fault) -> Bool {
   claim if result { log.count(entry => entry.slips.has(fault)) >= 2 }
 
   spec tests = log.filter(entry => entry.drilled is none or entry.drilled == fault)
-  prove last_five_tests(log, fault).count(entry => entry.slips.has(fault))
-    <= tests.count(entry => entry.slips.has(fault))
   prove tests.count(entry => entry.slips.has(fault)) <= log.count(entry => entry.slips.has(fault))
   recent_slips(log, fault) >= slips_for_habit
 }

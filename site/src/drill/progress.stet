@@ -177,7 +177,6 @@ fn Progress.find_rescue(self, wall: Wall, drilled: Fault) -> (PatchNumber, Job)?
   proof every_wall_has_every_rescue(wall, drilled)
   seed = @rounds_played()
   line = all_patches.sorted_by(at => @place_in_line(wall, at))
-  prove every other in all_patches { line.has(other) }
   prove every later in 0..line.size {
     every earlier in 0..later {
       wall.coats[line[earlier]] is none or wall.coats[line[later]] is not none

@@ -11,10 +11,6 @@ pub proof fn every_wall_has_every_rescue(wall: Wall, drilled: Fault) {
   claim has_rescue(wall, drilled)
 
   prove surveyed.is_complete
-
-  bare = Wall { number: wall.number }
-  prove has_rescue(bare, drilled)
-  prove every patch in all_patches { wall.target(patch) == bare.target(patch) }
 }
 
 pub spec fn has_rescue(wall: Wall, drilled: Fault) -> Bool {
