@@ -50,6 +50,7 @@ test "the worse habit comes first, and equal ones take turns" {
   expect worst([both, both, rescued(:blue), fresh([:blue])]) == some(:blue)
   expect worst([both, both, rescued(:blue), fresh([])]) == some(:black)
   expect worst([both, both, rescued(:black), fresh([])]) == some(:blue)
+  expect worst([rescued(:blue), both, rescued(:black), both, rescued(:blue), both]) == some(:black)
 }
 
 test "the eye is judged by the latest twenty fresh mixes" {

@@ -51,3 +51,8 @@ test "a shift in one part reads back as a miss in that part" {
   expect Part.all.map(part => parts(miss_of(part.shift(green, 2.0))))
     == [[2.0, 0.0, 0.0], [0.0, 2.0, 0.0], [0.0, 0.0, 2.0]]
 }
+
+test "a part is worth a remark from one point off" {
+  expect miss_of(Color { ..green, lightness: 609 }).complaints().is_empty()
+  expect miss_of(Color { ..green, lightness: 610 }).complaints() == ["too light"]
+}

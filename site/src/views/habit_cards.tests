@@ -65,3 +65,10 @@ test "a rescue on a patch that's already painted is called a second coat" {
   expect labeled == [false, false, true]
   expect tab.is_visible("The Harbor · 2 of 6 patches painted")
 }
+
+test "an eye that has never been off is told so" {
+  tab = open_tab("/")
+  call(tab, "yyyyyr")
+  tab.click("Habits")
+  expect tab.texts(css(".eye p")) == List.filled(3, "It was close every time.")
+}

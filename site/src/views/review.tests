@@ -43,3 +43,10 @@ test "a rescue compares only what was added" {
   expect text_of(tab, ".amounts") == "4 white, 6 blue | 11 white | 8 white"
   expect text_of(tab, ".comparison") == "You used 3 scoops more than we did."
 }
+
+test "another recipe of the same size used as much paint" {
+  tab = open_tab("/")
+  call(tab, "yyyrrr")
+  tab.click("Leave the seam")
+  expect text_of(tab, ".comparison") == "You used as much paint as we did."
+}
