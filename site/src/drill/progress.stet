@@ -147,7 +147,10 @@ fn Progress.finish(edit self) {
 fn Progress.deal(edit self, drilled: Fault?) {
   claim @round.job.fault == drilled and @round == Round(@round.job) and @log == old @log
   claim @wall == if old @wall.is_finished() { old @wall.next() } else { old @wall }
-  claim if drilled is none { @wall.coats[@patch] is none }
+
+  // A coat is never painted over while a bare patch would do.
+  claim @wall.coats[@patch] is none
+    or (drilled is some(fault) and no_bare_patch_suits(@wall, fault))
 
   wall = if @wall.is_finished() { @wall.next() } else { @wall }
   (patch, job) = if drilled is some(fault) {
@@ -167,11 +170,8 @@ fn Progress.find_rescue(self, wall: Wall, drilled: Fault) -> (PatchNumber, Job)?
     and job.fault == some(drilled)
     and job.target == wall.target(patch)
 
-  // A coat is never painted over while a bare patch would do.
-  claim if result is some((patch, _)) and wall.coats[patch] is not none {
-    every other in all_patches {
-      wall.coats[other] is not none or not suits(wall.target(other), drilled)
-    }
+  claim if result is some((patch, _)) {
+    wall.coats[patch] is none or no_bare_patch_suits(wall, drilled)
   }
 
   proof every_wall_has_every_rescue(wall, drilled)
@@ -190,6 +190,12 @@ fn Progress.find_rescue(self, wall: Wall, drilled: Fault) -> (PatchNumber, Job)?
   }
 
   none
+}
+
+spec fn no_bare_patch_suits(wall: Wall, drilled: Fault) -> Bool {
+  every patch in all_patches {
+    wall.coats[patch] is not none or not suits(wall.target(patch), drilled)
+  }
 }
 
 // The bare patches come first, going round from the current one. Then come the painted ones, from
