@@ -72,3 +72,18 @@ test "an eye that has never been off is told so" {
   tab.click("Habits")
   expect tab.texts(css(".eye p")) == List.filled(3, "It was close every time.")
 }
+
+test "falling short on a rescue is no habit of a paint that the painter never touched" {
+  paint = each("blue", "black")
+  tab = open_tab("/")
+  for _ in 0..2 {
+    tab.click("Habits")
+    tab.click("Rescue a bucket from {paint}")
+    call(tab, "w")
+    expect tab.is_visible("There's too much {paint} in it.")
+    tab.click("Leave the seam")
+  }
+
+  tab.click("Habits")
+  expect tab.attribute(css("[data-fault={paint}] .marks"), "aria-label") == "0 of the last 2"
+}
