@@ -131,6 +131,10 @@ pub fn Round.slips(self) -> List<Fault> {
     every slip in result { slip == drilled }
   }
 
+  // Nobody is said to have overdone a paint that they never scooped.
+  claim if result.has(:blue) { @has_scooped(:blue) }
+  claim if result.has(:black) { @has_scooped(:black) }
+
   var shown = List<Fault>()
   for done, attempt in @attempts {
     invariant @is_by_eye(done)
@@ -148,6 +152,14 @@ pub fn Round.slips(self) -> List<Fault> {
   }
 
   Fault.all.filter(fault => shown.has(fault) and (@job.fault is none or @job.fault == fault))
+}
+
+spec fn Round.has_scooped(self, can: Can) -> Bool {
+  any attempt in @attempts {
+    match attempt {
+      :called(mix) | :dumped(mix) => mix.scoops_of(can) > @job.start.scoops_of(can)
+    }
+  }
 }
 
 // Whether no call came before this attempt.
