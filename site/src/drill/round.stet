@@ -145,13 +145,13 @@ pub fn Round.slips(self) -> List<Fault> {
     match attempt {
       :dumped(mix) => shown += @faults_behind_dump(mix)
       :called(mix) => {
-        shown += faults_in(mix, @job.target)
+        shown += @faults_behind_call(mix)
         break
       }
     }
   }
 
-  Fault.all.filter(fault => shown.has(fault) and (@job.fault is none or @job.fault == fault))
+  Fault.all.filter(fault => shown.has(fault))
 }
 
 spec fn Round.has_scooped(self, can: Can) -> Bool {
@@ -171,10 +171,29 @@ spec fn Round.is_by_eye(self, at: Int) -> Bool {
 spec fn Round.is_evidence(self, attempt: Attempt, fault: Fault) -> Bool {
   is_fresh = @job.fault is none
   match attempt {
-    :called(mix) => (is_fresh or @job.fault == fault) and fault.shows_in(mix, @job.target)
+    :called(mix) => (is_fresh or @job.fault == fault)
+      and fault.shows_in(mix, @job.target)
+      and (fault != :blue or mix.blue > @job.start.blue)
+      and (fault != :black or mix.black > @job.start.black)
     :dumped(mix) =>
       is_fresh and mix.total() >= 2 and fault != :surround and fault.shows_in(mix, @job.target)
   }
+}
+
+// A rescue tests only for its own fault. The blue or black that it came with is someone else's, so
+// a painter who falls short has overdone that paint only if they added to it.
+fn Round.faults_behind_call(self, mix: Recipe) -> List<Fault> {
+  claim every fault: Fault { result.has(fault) == @is_evidence(:called(mix), fault) }
+
+  shown = faults_in(mix, @job.target)
+  drilled = @job.fault else return shown
+  is_their_doing = match drilled {
+    :blue => mix.blue > @job.start.blue
+    :black => mix.black > @job.start.black
+    :surround => true
+  }
+
+  if is_their_doing and shown.has(drilled) { [drilled] } else { [] }
 }
 
 // Dumping a rescue bucket shows only the fault that it came with, and dumping a single scoop shows

@@ -76,6 +76,22 @@ test "a rescue is judged only on its own fault, and only by a call" {
   expect round.slips().is_empty() and round.scoops_dumped() == job.start.total() + 1
 }
 
+test "a rescuer who falls short slips if they added to the paint, or were fooled themselves" {
+  night = Color { lightness: 250, a: 0, b: 0 }
+  slate = Target { recipe: Recipe { white: 6, blue: 2, black: 1 }, surround: night }
+  (drilled, can, has_slipped) = each(
+    (Fault.blue, Can.blue, true),
+    (Fault.blue, Can.white, false),
+    (Fault.black, Can.black, true),
+    (Fault.black, Can.white, false),
+    (Fault.surround, Can.white, true),
+  )
+
+  round = played(Job.rescue(slate, drilled, 1) else panic("there's no rescue"), [can])
+  expect drilled.shows_in(round.mix(), slate)
+  expect round.slips().has(drilled) == has_slipped
+}
+
 test "the trail has the miss after each scoop" {
   trail = played(Job.fresh(leaf), [:yellow, :yellow, :blue, :yellow]).trail()
   expect trail.map(gap => gap.points().round_to(1)) == [27.0, 27.0, 3.4, 0.0]
