@@ -27,3 +27,16 @@ test "a hint says when a bucket is past saving" {
   // One white, two yellow and one red just pass, which is shorter than our own recipe.
   expect text_of(tab, ".hint") == "A match is 4 scoops away. Try yellow."
 }
+
+test "a tab that catches up on several moves at once drops its hint" {
+  tab = open_tab("/")
+  call(tab, "yyyr")
+  nearly_right = tab.stored(:local, "progress") else panic("nothing was saved")
+  tab.click("Dump it")
+  call(tab, "kkbb")
+  tab.click("Hint")
+  expect text_of(tab, ".hint") == "Nothing that fits can save this bucket. Dump it."
+
+  tab.store(:local, "progress", nearly_right)
+  expect text_of(tab, ".can .count") == "3 | 1" and text_of(tab, ".hint") == ""
+}
