@@ -1,4 +1,7 @@
+import json
 import test_tabs { open_tab }
+import ../drill/progress { Move, Progress }
+import ../paint/pigment { Can }
 import ../steps { call, scoop, text_of }
 
 with test_tabs
@@ -39,4 +42,31 @@ test "a tab that catches up on several moves at once drops its hint" {
 
   tab.store(:local, "progress", nearly_right)
   expect text_of(tab, ".can .count") == "3 | 1" and text_of(tab, ".hint") == ""
+}
+
+// These scoops in the bucket, on the sun or on the whale, after a miss that was dumped.
+fn second_try(scoops: [Can; 4], is_on_whale: Bool) -> Progress {
+  var progress = Progress()
+  if is_on_whale {
+    for move in [Move.scoop(:red), :call, :leave, :next] { progress.play(move) }
+  }
+
+  for move in [Move.scoop(:red), :call, :dump] { progress.play(move) }
+  for can in scoops { progress.play(:scoop(can)) }
+  progress
+}
+
+test "whatever another tab has done, a hint that shows is true of the bucket and the patch" (
+  before: [Can; 4],
+  after: [Can; 4]?,
+  is_on_whale: Bool,
+) {
+  tab = open_tab("/")
+  tab.store(:local, "progress", json.encode(second_try(before, false)))
+  tab.click("Hint")
+
+  now = second_try(after else before, is_on_whale)
+  tab.store(:local, "progress", json.encode(now))
+  hint = text_of(tab, ".hint")
+  expect hint == "" or hint == advice_for(now.round)
 }
