@@ -2,7 +2,7 @@ import icons { Icon }
 import ../drill/round { Round }
 import ../paint/fix
 
-// A hint is about one bucket, so the caller gives this view a new key when the bucket changes.
+// A hint is about one bucket and one target, so the caller gives those as this view's key.
 pub view Hint(round: Round) {
   var advice: Text? = none
 

@@ -44,29 +44,28 @@ test "a tab that catches up on several moves at once drops its hint" {
   expect text_of(tab, ".can .count") == "3 | 1" and text_of(tab, ".hint") == ""
 }
 
-// These scoops in the bucket, on the sun or on the whale, after a miss that was dumped.
-fn second_try(scoops: [Can; 4], is_on_whale: Bool) -> Progress {
+// A bucket for the sun or the whale, after a miss that was dumped. It has five scoops of each of
+// these cans, since a hint is quick to find when there's little room.
+fn second_try(cans: [Can; 4], is_on_whale: Bool) -> Progress {
   var progress = Progress()
   if is_on_whale {
     for move in [Move.scoop(:red), :call, :leave, :next] { progress.play(move) }
   }
 
   for move in [Move.scoop(:red), :call, :dump] { progress.play(move) }
-  for can in scoops { progress.play(:scoop(can)) }
+  for can in cans.flat_map(it => List.filled(5, it)) { progress.play(:scoop(can)) }
   progress
 }
 
-test "whatever another tab has done, a hint that shows is true of the bucket and the patch" (
+test "whatever another tab has done, a hint stays just while its bucket and its patch do" (
   before: [Can; 4],
   after: [Can; 4]?,
   is_on_whale: Bool,
 ) {
+  (then, now) = (second_try(before, false), second_try(after else before, is_on_whale))
   tab = open_tab("/")
-  tab.store(:local, "progress", json.encode(second_try(before, false)))
+  tab.store(:local, "progress", json.encode(then))
   tab.click("Hint")
-
-  now = second_try(after else before, is_on_whale)
   tab.store(:local, "progress", json.encode(now))
-  hint = text_of(tab, ".hint")
-  expect hint == "" or hint == advice_for(now.round)
+  expect (text_of(tab, ".hint") != "") == (now.round.mix() == then.round.mix() and not is_on_whale)
 }

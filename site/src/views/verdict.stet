@@ -40,7 +40,7 @@ pub view Verdict(round: Round) {
     if round.stage != :mixing {
       for shown in faults_in(called, target) { <p class="diagnosis">{diagnosis(shown)}</p> }
     }
-    if not round.is_over() { <Hint key={round.added.size} round={round}/> }
+    if not round.is_over() { <Hint key={(round.mix(), target)} round={round}/> }
     if round.stage == :missed {
       <p class="give-up muted">
         "Stuck?"
