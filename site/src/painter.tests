@@ -1,4 +1,4 @@
-import test_tabs { css, open_tab }
+import test_tabs { BrowserTab, css, open_tab, wait }
 import ./steps { botch, call, scoop, text_of }
 
 with test_tabs
@@ -49,4 +49,20 @@ test "a save that's damaged, or that breaks a rule, isn't loaded" {
   tab.store(:local, "progress", text.replace(sound, damaged))
   tab.reload()
   expect tab.is_visible("Match the sun") and tab.is_visible("0 of 24 scoops")
+}
+
+fn is_warned(tab: BrowserTab) -> Bool { tab.has_text(css("body"), "couldn't be read") }
+
+test "a painter is told when their save couldn't be read, and it's set aside" {
+  tab = open_tab("/")
+  botch(tab, "y")
+  sound = tab.stored(:local, "progress") else panic("nothing was saved")
+  expect not is_warned(tab)
+
+  damaged = sound.replace(`"patch":1`, `"patch":2`)
+  tab.store(:local, "progress", damaged)
+  if each(true, false) { tab.reload() }
+  wait(1m)
+  scoop(tab, "y")
+  expect is_warned(tab) and tab.stored(:local, "progress.unread") == damaged
 }
