@@ -3,6 +3,8 @@ import ./steps { botch, call, scoop, text_of }
 
 with test_tabs
 
+const sample: Str = embed "old_saves/blue_rescue.json"
+
 test "a reload keeps the wall, the habits and a half-mixed rescue" {
   tab = open_tab("/")
   botch(tab, "bb")
@@ -65,4 +67,15 @@ test "a painter is told when their save couldn't be read, and it's set aside" {
   wait(1m)
   scoop(tab, "y")
   expect is_warned(tab) and tab.stored(:local, "progress.unread") == damaged
+}
+
+test "wherever a save is damaged, it's either loaded or the painter is told" (
+  place: u16,
+  digit: u8,
+) {
+  at = Int(place) % sample.size
+  damaged = "{sample[..at]}{digit % 10}{sample[at + 1..]}"
+  tab = open_tab("/")
+  tab.store(:local, "progress", damaged)
+  expect is_warned(tab) != tab.is_visible("Rescue the cloud")
 }
