@@ -1,6 +1,7 @@
 import widgets/dialog
 import widgets/shortcuts
 import widgets/tabs
+import widgets/toasts
 import widgets/tooltips
 import ./drill/fault { Fault }
 import ./keys
@@ -60,6 +61,7 @@ view Page() {
         }
       </tabs.Panel>
     </main>
+    <toasts.ToastList/>
     <tooltips.Tooltips/>
   </div>
 }
