@@ -13,8 +13,8 @@ task warn_of_unreadable_save {
   run while @saved.is_unreadable
 
   toasts.show(
-    "Your saved progress couldn't be read, so this is a fresh start. "
-      + "If this tab has been open for a while, try reloading before you scoop.",
+    "Your saved progress couldn't be read, and your next move will replace it. "
+      + "If this tab has been open for a while, try reloading first.",
     kind: :error,
     duration: 0s,
   )

@@ -1,3 +1,5 @@
+import json
+import random
 import test_tabs { BrowserTab, css, open_tab, wait }
 import ./steps { botch, call, scoop, text_of }
 
@@ -63,19 +65,28 @@ test "a painter is told when their save couldn't be read, and it's set aside" {
 
   damaged = sound.replace(`"patch":1`, `"patch":2`)
   tab.store(:local, "progress", damaged)
-  if each(true, false) { tab.reload() }
+
+  // A tab that's already open goes on from the last save that it could read.
+  (is_reloaded, title) = each((true, "Match the sun"), (false, "Match the whale"))
+  if is_reloaded { tab.reload() }
   wait(1m)
   scoop(tab, "y")
+  expect tab.is_visible(title) and tab.is_visible("1 of 24 scoops")
   expect is_warned(tab) and tab.stored(:local, "progress.unread") == damaged
 }
 
-test "wherever a save is damaged, it's either loaded or the painter is told" (
-  place: u16,
-  digit: u8,
-) {
-  at = Int(place) % sample.size
-  damaged = "{sample[..at]}{digit % 10}{sample[at + 1..]}"
+test "wherever a save is damaged, it's either loaded or the painter is told" {
+  set_time_limit(120s)
   tab = open_tab("/")
-  tab.store(:local, "progress", damaged)
-  expect is_warned(tab) != tab.is_visible("Rescue the cloud")
+  var rng = random.new(1)
+  for _ in 0..100 {
+    at = rng.below(sample.size)
+    damaged = "{sample[..at]}{rng.below(10)}{sample[at + 1..]}"
+    tab.store(:local, "progress", damaged)
+    expect is_warned(tab) == (json.try_decode<Progress>(damaged) is none)
+
+    if is_warned(tab) { tab.click("Dismiss") }
+    tab.store(:local, "progress", sample)
+    wait(1s)
+  }
 }

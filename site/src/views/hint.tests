@@ -1,4 +1,5 @@
 import json
+import random
 import test_tabs { open_tab }
 import ../drill/progress { Move, Progress }
 import ../paint/pigment { Can }
@@ -44,28 +45,33 @@ test "a tab that catches up on several moves at once drops its hint" {
   expect text_of(tab, ".can .count") == "3 | 1" and text_of(tab, ".hint") == ""
 }
 
-// A bucket for the sun or the whale, after a miss that was dumped. It has five scoops of each of
+// A bucket for the sun or the whale, after a miss that was dumped. It has ten scoops of each of
 // these cans, since a hint is quick to find when there's little room.
-fn second_try(cans: [Can; 4], is_on_whale: Bool) -> Progress {
+fn second_try(cans: [Can; 2], is_on_whale: Bool) -> Progress {
   var progress = Progress()
   if is_on_whale {
     for move in [Move.scoop(:red), :call, :leave, :next] { progress.play(move) }
   }
 
   for move in [Move.scoop(:red), :call, :dump] { progress.play(move) }
-  for can in cans.flat_map(it => List.filled(5, it)) { progress.play(:scoop(can)) }
+  for can in cans.flat_map(it => List.filled(10, it)) { progress.play(:scoop(can)) }
   progress
 }
 
-test "whatever another tab has done, a hint stays just while its bucket and its patch do" (
-  before: [Can; 4],
-  after: [Can; 4]?,
-  is_on_whale: Bool,
-) {
-  (then, now) = (second_try(before, false), second_try(after else before, is_on_whale))
+test "whatever another tab has done, a hint stays just while its bucket and its patch do" {
+  set_time_limit(120s)
   tab = open_tab("/")
-  tab.store(:local, "progress", json.encode(then))
-  tab.click("Hint")
-  tab.store(:local, "progress", json.encode(now))
-  expect (text_of(tab, ".hint") != "") == (now.round.mix() == then.round.mix() and not is_on_whale)
+  var rng = random.new(1), cans = [Can.white; 2], before = Progress(), times_kept = 0
+  for _ in 0..100 {
+    cans[rng.below(2)] = Can.all[rng.below(5)]
+    now = second_try(cans, rng.below(2) == 0)
+    tab.store(:local, "progress", json.encode(now))
+    is_same = now.round.mix() == before.round.mix() and now.patch == before.patch
+    expect (text_of(tab, ".hint") != "") == is_same
+
+    if is_same { times_kept += 1 } else { tab.click("Hint") }
+    before = now
+  }
+
+  expect times_kept > 0
 }
