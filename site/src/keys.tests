@@ -1,4 +1,4 @@
-import test_tabs { open_tab }
+import test_tabs { css, open_tab, wait }
 import ./steps { text_of }
 
 with test_tabs
@@ -32,4 +32,13 @@ test "the keys do nothing while the bucket is out of sight" {
   tab.press("k")
   tab.click("Wall")
   expect tab.is_visible("0 of 24 scoops")
+}
+
+test "the keyboard can find out why the gray card is waiting" {
+  tab = open_tab("/")
+  tab.press_in("Step closer", "tab")
+  wait(1s)
+  expect tab.is_visible("After your first call, see the patch against the bench's gray")
+  tab.press("enter")
+  expect tab.count(css(".gray-card")) == 0
 }
