@@ -42,3 +42,14 @@ test "the keyboard can find out why the gray card is waiting" {
   tab.press("enter")
   expect tab.count(css(".gray-card")) == 0
 }
+
+test "at every stage and on every screen, each tooltip is on a button that Tab stops at" {
+  tab = open_tab("/")
+  for key in each("", "y", "ym", "ymr", "yyyyyrm").chars { tab.press("{key}") }
+  expect tab.count(css("[data-tip]")) > 0
+  for label in ["Wall", "Habits", "Logbook"] {
+    tab.click(label)
+    expect tab.texts(css("[data-tip]"))
+      == tab.texts(css(`button[data-tip]:not([disabled], [tabindex="-1"])`))
+  }
+}
