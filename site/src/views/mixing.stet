@@ -56,12 +56,13 @@ view WorkingWall(progress: Progress) {
         if @is_close { "Step back" } else { "Step closer" }
       </span>
     </button>
+    // Tab would skip a disabled button, and with it the tooltip that says what it's waiting for.
     <button
       class="ghost small"
       data-tip="After your first call, see the patch against the bench's gray"
       aria-pressed={@has_card}
-      disabled={not @has_called}
-      on.click={@has_card = not @has_card}
+      aria-disabled={not @has_called}
+      on.click={@has_card = @has_called and not @has_card}
     >
       <Icon name={icons.square_dot}/>
       <span>"Gray card"</span>
