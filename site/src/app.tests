@@ -1,4 +1,4 @@
-import test_tabs { css, open_tab }
+import test_tabs { BrowserTab, css, open_tab }
 import ./steps { botch, call, fill_of, scoop, text_of }
 
 with test_tabs
@@ -76,6 +76,18 @@ test "every screen fits a small phone, and a rescue starts with the wall in view
 
   tab.click("Rescue a fooled painter's bucket")
   expect tab.bounding_box(css(".picture")).y >= 0.0
+}
+
+fn is_in_view(tab: BrowserTab, selector: Str, window_height: Int) -> Bool {
+  box = tab.bounding_box(css(selector))
+  box.y >= 0.0 and box.y + box.height <= F64(window_height)
+}
+
+test "a phone on its side shows the next patch and the bucket together" {
+  tab = open_tab("/")
+  tab.resize(844, 390)
+  botch(tab, "yyrb")
+  expect is_in_view(tab, ".picture", 390) and is_in_view(tab, ".bucket", 390)
 }
 
 test "a double click doesn't skip the recipes" {
