@@ -90,6 +90,28 @@ test "a phone on its side shows the next patch and the bucket together" {
   expect is_in_view(tab, ".picture", 390) and is_in_view(tab, ".bucket", 390)
 }
 
+test "in any window, every round begins with its title, the wall and the bucket in view" {
+  set_time_limit(120s)
+  (short, long) = each((320, 568), (390, 844), (600, 880), (600, 1280))
+  (width, height) = each((short, long), (long, short))
+  tab = open_tab("/")
+  tab.resize(width, height)
+  for way in 0..4 {
+    match way {
+      0 => {
+        call(tab, "yyyyyr")
+        tab.click("Carry on")
+      }
+      1 => botch(tab, "yr")
+      2 => for label in ["Habits", "Rescue a fooled painter's bucket"] { tab.click(label) }
+      else => for label in ["Logbook", "Start over", "Erase it all"] { tab.click(label) }
+    }
+
+    for part in ["h2", ".picture", ".bucket"] { expect is_in_view(tab, part, height) }
+    expect not tab.overflows_horizontally(css("html, .bench"))
+  }
+}
+
 test "a double click doesn't skip the recipes" {
   tab = open_tab("/")
   scoop(tab, "y")
