@@ -3,7 +3,7 @@ import widgets/shortcuts
 import widgets/tabs
 import widgets/toasts
 import widgets/tooltips
-import ./drill/fault { Fault }
+import ./drill/progress { Move }
 import ./keys
 import ./painter
 import ./views/habit_cards { HabitCards }
@@ -34,8 +34,8 @@ view Page() {
     Window.scroll_into_view("top")
   }
 
-  fn practice(drilled: Fault) {
-    painter.play(:practice(drilled))
+  fn begin_round(move: Move) {
+    painter.play(move)
     go_to_wall()
   }
 
@@ -55,8 +55,11 @@ view Page() {
     <main>
       <tabs.Panel id="screens">
         match @screen {
-          :wall => <Mixing progress={painter.current}/>
-          :habits => <HabitCards progress={painter.current} on.practice={practice(value)}/>
+          :wall => <Mixing progress={painter.current} on.carry_on={begin_round(:next)}/>
+          :habits => <HabitCards
+            progress={painter.current}
+            on.practice={begin_round(:practice(value))}
+          />
           :logbook => <Logbook log={painter.current.log} on.start_over={go_to_wall()}/>
         }
       </tabs.Panel>

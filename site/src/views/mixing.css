@@ -1,6 +1,7 @@
 .mixing {
   display: grid;
-  grid-template: "title work" auto "wall work" auto "notes work" 1fr / minmax(0, 1fr) min(25rem, 36%);
+  grid-template: "title work" auto "wall work" auto "notes work" 1fr
+    / minmax(0, 1fr) clamp(16.5rem, 36%, 25rem);
   gap: 0.75rem 1.5rem;
 }
 
@@ -15,17 +16,21 @@ hgroup p { margin: 0; }
 .noticed { gap: 0.5rem; }
 .noticed h3 { font-size: 1rem; }
 
-/* In one column, the wall and the bucket stay together, since the painter has to see both. */
-@media (width < 56rem) {
+/* The painter has to see the wall and the bucket at once. So they stay together in one column,
+   and a phone on its side keeps both columns. */
+@media (width < 56rem) and (orientation: portrait), (width < 34rem) {
   .mixing { display: flex; flex-direction: column; gap: 0.5rem; }
   .work { display: contents; }
   .noticed { order: 1; }
   .over :is(header, .wall, .notes) { order: -1; }
+}
+
+@media (width < 56rem) {
   h2 { font-size: 1.2rem; }
   hgroup p { font-size: 0.85rem; }
 }
 
 /* On a phone the wall's buttons show only their icons. */
-@media (width < 36rem) {
+@media (width < 36rem), (width < 56rem) and (orientation: landscape) {
   header button span { position: absolute; width: 1px; overflow: hidden; clip-path: inset(50%); }
 }

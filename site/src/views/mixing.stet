@@ -12,7 +12,7 @@ import ./picture { Gaze, Picture }
 import ./review { Review }
 import ./verdict { Verdict }
 
-pub view Mixing(progress: Progress) {
+pub view Mixing(progress: Progress, on.carry_on) {
   round = progress.round
 
   <div class="mixing" class.over={round.is_over()}>
@@ -29,7 +29,7 @@ pub view Mixing(progress: Progress) {
       if round.calls().is_empty() {
         <Briefing progress={progress}/>
       } else {
-        <Verdict round={round}/>
+        <Verdict round={round} on.carry_on={on.carry_on()}/>
       }
     </section>
   </div>

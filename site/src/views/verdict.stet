@@ -10,7 +10,7 @@ import ./hint { Hint }
 import ./seam { Seam }
 import ./words { capitalized, diagnosis, listed }
 
-pub view Verdict(round: Round) {
+pub view Verdict(round: Round, on.carry_on) {
   target = round.job.target
   calls = round.calls()
   called = calls.last() else return
@@ -26,7 +26,7 @@ pub view Verdict(round: Round) {
       </p>
     </div>
     if round.is_over() {
-      <button class="primary" autofocus on.click={play(:next)}>
+      <button class="primary" autofocus on.click={on.carry_on()}>
         "Carry on"
         <Icon name={icons.arrow_right}/>
       </button>
