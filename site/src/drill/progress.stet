@@ -90,6 +90,12 @@ pub fn Progress.play(edit self, move: Move) {
     @round.job == old @round.job and @round.mix() == @round.job.start
   }
 
+  // A round ends with a match, or when the painter leaves a miss, which they always may.
+  claim if @round.stage == :matched and old @round.stage != :matched { @has_logged(old self) }
+  claim if move == :leave and old @round.stage == :missed {
+    @round.stage == :left and @round.mix() == old @round.mix() and @has_logged(old self)
+  }
+
   // A round is logged, and its coat goes on the wall, at the move that ends it. Nothing else
   // changes the logbook.
   claim if @round.is_over() and not old @round.is_over() {

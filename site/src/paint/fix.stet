@@ -7,6 +7,12 @@ pub fn is_fix(more: Recipe, bucket: Recipe, target: Color) -> Bool {
   bucket.has_room_for(more) and bucket.plus(more).color().matches(target)
 }
 
+// The claims about hints and rescues all call is_fix, as their code does, so this pins it down.
+pub proof fn a_fix_is_a_match_that_fits(more: Recipe, bucket: Recipe, target: Color) {
+  claim is_fix(more, bucket, target)
+    == (bucket.total() + more.total() <= 24 and bucket.plus(more).color().matches(target))
+}
+
 // The fewest scoops that make the bucket match, or none if it's past saving.
 pub fn shortest(bucket: Recipe, target: Color) -> Recipe? {
   claim if result is some(more) { is_fix(more, bucket, target) }
