@@ -44,8 +44,14 @@ fn Progress.next_drill(self) -> Fault? {
   if @round.job.fault is none { habits.worst(@log) } else { none }
 }
 
+// Whether the painter has left a seam on a patch that they'd matched, which then keeps its match.
+pub fn Progress.keeps_earlier_match(self) -> Bool {
+  @round.stage == :left and @wall.is_matched(@patch)
+}
+
 // The wall as it looks now. The current patch has a coat only while the latest call stands.
 pub fn Progress.wall_now(self) -> Wall {
+  if @keeps_earlier_match() { return @wall }
   var wall = copy @wall
   wall.coats[@patch] = if @round.stage == :mixing { none } else { some(@round.mix()) }
   wall
@@ -96,8 +102,8 @@ pub fn Progress.play(edit self, move: Move) {
     @round.stage == :left and @round.mix() == old @round.mix() and @has_logged(old self)
   }
 
-  // A round is logged, and its coat goes on the wall, at the move that ends it. Nothing else
-  // changes the logbook.
+  // A round is logged, and the wall is painted, at the move that ends it. Nothing else changes the
+  // logbook.
   claim if @round.is_over() and not old @round.is_over() {
     @has_logged(old self)
   } else {
@@ -108,6 +114,11 @@ pub fn Progress.play(edit self, move: Move) {
   claim if old @round.is_over() or not @round.is_over() {
     @wall == old @wall
       or (@wall == old @wall.next() and every coat in old @wall.coats { coat is not none })
+  }
+
+  // A patch that's matched stays so until its wall is finished, and the painter goes on from it.
+  claim if @wall.number == old @wall.number {
+    every at in all_patches { @wall.is_matched(at) or not (old @wall).is_matched(at) }
   }
 
   // A round can't be logged twice, since once it's over it stays so until a new one is dealt.
@@ -127,17 +138,18 @@ pub fn Progress.play(edit self, move: Move) {
 }
 
 // The logbook has gained just this round, and has lost only what's over a hundred rounds old. The
-// wall has gained just this coat.
+// wall has gained just this coat, unless that's a seam and would cover a match.
 spec fn Progress.has_logged(self, before: Progress) -> Bool {
   entry = @log.last() else return false
   kept = if before.log.size < 100 { before.log[..] } else { before.log[1..] }
+  is_covered = @round.stage == :matched or not before.wall.is_matched(@patch)
   @log == kept + [entry]
     and entry.is_true_of(@round)
     and entry.number == (before.log.last()?.number else 0) + 1
     and entry.motif == @wall.mural().patches[@patch].motif
     and (@wall.number, @patch) == (before.wall.number, before.patch)
     and every at, coat in @wall.coats {
-      coat == if at == @patch { some(entry.coat) } else { before.wall.coats[at] }
+      coat == if at == @patch and is_covered { some(entry.coat) } else { before.wall.coats[at] }
     }
 }
 
@@ -147,7 +159,7 @@ fn Progress.finish(edit self) {
 
   @log.push(Entry.of_round(@round, @rounds_played() + 1, @motif()))
   if @log.size > log_size { @log.remove(0) }
-  @wall.coats[@patch] = @round.mix()
+  if not @keeps_earlier_match() { @wall.coats[@patch] = @round.mix() }
 }
 
 fn Progress.deal(edit self, drilled: Fault?) {

@@ -121,3 +121,28 @@ test "asking again for a rescue moves it to another patch, whether bare or paint
     expect progress.patch == expected
   }
 }
+
+fn Progress.end_rescue(edit self, is_matched: Bool) {
+  @call_with(if is_matched { @round.job.answer } else { Recipe { black: 1 } })
+  @play(:leave)
+  expect @round.stage == if is_matched { :matched } else { :left }
+}
+
+test "a second coat replaces the first, unless it's a seam and the first is a match" {
+  (is_first_matched, is_second_matched) = (each(false, true), each(false, true))
+  var progress = Progress()
+  for _ in 0..2 {
+    progress.play(:practice(:black))
+    progress.end_rescue(is_first_matched)
+  }
+
+  progress.play(:practice(:black))
+  first = copy progress.wall.coats[progress.patch]
+  progress.end_rescue(is_second_matched)
+  second = some(progress.round.mix())
+  expect first is not none and first != second and progress.log.last()?.coat == second
+
+  is_kept = is_first_matched and not is_second_matched
+  expect progress.wall.coats[progress.patch] == if is_kept { first } else { second }
+  expect progress.wall_now() == progress.wall and progress.keeps_earlier_match() == is_kept
+}

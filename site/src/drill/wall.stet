@@ -33,9 +33,13 @@ pub fn Wall.bare_patches(self) -> List<PatchNumber> {
 
 pub fn Wall.is_finished(self) -> Bool { @bare_patches().is_empty() }
 
-pub fn Wall.matched_count(self) -> Int {
-  all_patches.count(patch => @coats[patch] is some(coat) and @target(patch).accepts(coat))
+pub fn Wall.is_matched(self, patch: PatchNumber) -> Bool {
+  claim result == (@coats[patch] is some(coat) and coat.color().matches(@target(patch).color()))
+
+  @coats[patch] is some(coat) and @target(patch).accepts(coat)
 }
+
+pub fn Wall.matched_count(self) -> Int { all_patches.count(patch => @is_matched(patch)) }
 
 // The same cans in other amounts, so that remembering a recipe is little help. Each can keeps one
 // scoop, and the rest are drawn at random in the original's proportions.

@@ -29,7 +29,7 @@ pub view Mixing(progress: Progress, on.carry_on) {
       if round.calls().is_empty() {
         <Briefing progress={progress}/>
       } else {
-        <Verdict round={round} on.carry_on={on.carry_on()}/>
+        <Verdict progress={progress} on.carry_on={on.carry_on()}/>
       }
     </section>
   </div>

@@ -1,6 +1,7 @@
 // What the page makes of the painter's latest call.
 import icons { Icon }
 import ../drill/fault { faults_in }
+import ../drill/progress { Progress }
 import ../drill/round { Round }
 import ../paint/color { tolerance, units_per_point }
 import ../paint/miss { Miss, Part }
@@ -10,7 +11,8 @@ import ./hint { Hint }
 import ./seam { Seam }
 import ./words { capitalized, diagnosis, listed }
 
-pub view Verdict(round: Round, on.carry_on) {
+pub view Verdict(progress: Progress, on.carry_on) {
+  round = progress.round
   target = round.job.target
   calls = round.calls()
   called = calls.last() else return
@@ -40,11 +42,19 @@ pub view Verdict(round: Round, on.carry_on) {
     if round.stage != :mixing {
       for shown in faults_in(called, target) { <p class="diagnosis">{diagnosis(shown)}</p> }
     }
+    if progress.keeps_earlier_match() {
+      <p class="kept">"Your earlier match stays on the wall."</p>
+    }
     if not round.is_over() { <Hint key={(round.mix(), target)} round={round}/> }
     if round.stage == :missed {
+      kept = if progress.wall.is_matched(progress.patch) {
+        "your earlier match"
+      } else {
+        "this coat"
+      }
       <p class="give-up muted">
         "Stuck?"
-        <button class="small" data-tip="Keep this coat, and see our recipe" on.click={play(:leave)}>
+        <button class="small" data-tip="Keep {kept}, and see our recipe" on.click={play(:leave)}>
           "Leave the seam"
         </button>
       </p>

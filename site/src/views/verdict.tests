@@ -69,3 +69,33 @@ test "leaving the seam explains itself" {
   wait(1s)
   expect tab.is_visible("Keep this coat, and see our recipe")
 }
+
+test "a seam that's left on a matched patch gives the match back, and is logged as a seam" {
+  tab = open_tab("/")
+  for letters in ["yyyyyr", "wwwwwbb", "wwyyyyb", "wwwwwyyyr", "wwwwwwwrrb"] {
+    call(tab, letters)
+    tab.click("Carry on")
+  }
+
+  sun = "[data-motif=sun] .today"
+  first_coat = fill_of(tab, sun)
+  for label in ["Habits", "Rescue a fooled painter's bucket"] { tab.click(label) }
+  expect tab.is_visible("Rescue the sun") and tab.is_visible("Second coat")
+  call(tab, "k")
+  expect fill_of(tab, sun) != first_coat and text_of(tab, ".kept") == ""
+  tab.hover("Leave the seam")
+  wait(1s)
+  expect tab.is_visible("Keep your earlier match, and see our recipe")
+
+  tab.click("Leave the seam")
+  if each(false, true) { tab.reload() }
+  expect fill_of(tab, sun) == first_coat
+  expect text_of(tab, ".notes .kept") == "Your earlier match stays on the wall."
+
+  tab.click("Carry on")
+  call(tab, "wwwwwwwbbbk")
+  expect tab.is_visible("You matched 6 of its 6 patches.") and text_of(tab, ".kept") == ""
+  tab.click("Logbook")
+  expect text_of(tab, ".stats dd") == "6 of 7 | 6 | 0"
+  expect text_of(tab, "tbody tr:nth-child(2) > :is(:nth-child(2), :last-child)") == "6 | Seam left"
+}
