@@ -53,3 +53,12 @@ test "at every stage and on every screen, each tooltip is on a button that Tab s
       == tab.texts(css(`button[data-tip]:not([disabled], [tabindex="-1"])`))
   }
 }
+
+test "after Enter on Hint, Tab goes on from the hint" {
+  tab = open_tab("/")
+  for key in ["y", "m"] { tab.press(key) }
+  tab.press_in("Hint", "enter")
+  expect text_of(tab, ".hint") != ""
+  tab.press("tab")
+  expect tab.is_focused("Leave the seam")
+}
