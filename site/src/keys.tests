@@ -62,3 +62,28 @@ test "after Enter on Hint, Tab goes on from the hint" {
   tab.press("tab")
   expect tab.is_focused("Leave the seam")
 }
+
+test "within a round, no key on any button loses the keyboard's place" {
+  set_time_limit(120s)
+  (opening, keys) = (each("y", "ym", "ymr"), each(["enter"], ["w"], ["m"], ["enter", "w"]))
+  tab = open_tab("/")
+  for key in opening.chars { tab.press("{key}") }
+  saved = tab.stored(:local, "progress") else panic("nothing was saved")
+
+  var tried = 0
+  for label in ["Add red", "Dump it", "It matches", "Hint", "Leave the seam"] {
+    tab.store(:local, "progress", saved)
+    tab.reload()
+    if not tab.is_visible(label) or tab.is_disabled(label) { continue }
+    tab.focus(label)
+    for key in keys { tab.press(key) }
+    if tab.is_visible("Match the whale") { continue }
+
+    // A disabled button keeps the place but not the focus, and Tab could run off the page's end.
+    tab.press("shift+tab")
+    expect tab.count(css(".bench:focus-within, .notes:focus-within")) == 1
+    tried += 1
+  }
+
+  expect tried >= 3
+}
