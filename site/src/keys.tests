@@ -1,4 +1,4 @@
-import test_tabs { css, open_tab, wait }
+import test_tabs { BrowserTab, css, open_tab, wait }
 import ./steps { text_of }
 
 with test_tabs
@@ -65,25 +65,34 @@ test "after Enter on Hint, Tab goes on from the hint" {
 
 test "within a round, no key on any button loses the keyboard's place" {
   set_time_limit(120s)
-  (opening, keys) = (each("y", "ym", "ymr"), each(["enter"], ["w"], ["m"], ["enter", "w"]))
   tab = open_tab("/")
-  for key in opening.chars { tab.press("{key}") }
-  saved = tab.stored(:local, "progress") else panic("nothing was saved")
-
+  presses: List<List<Text>> = [["enter"], ["w"], ["m"], ["enter", "w"]]
   var tried = 0
-  for label in ["Add red", "Dump it", "It matches", "Hint", "Leave the seam"] {
-    tab.store(:local, "progress", saved)
-    tab.reload()
-    if not tab.is_visible(label) or tab.is_disabled(label) { continue }
-    tab.focus(label)
-    for key in keys { tab.press(key) }
-    if tab.is_visible("Match the whale") { continue }
+  for opening in ["y", "m", "r"] {
+    tab.press(opening)
+    saved = tab.stored(:local, "progress") else panic("nothing was saved")
+    for label in ["Add red", "Dump it", "It matches", "Hint", "Leave the seam"] {
+      for keys in presses {
+        if not tab.is_visible(label) or tab.is_disabled(label) { continue }
+        tab.focus(label)
+        for key in keys { tab.press(key) }
+        expect_place_kept(tab)
+        tried += 1
+        tab.store(:local, "progress", saved)
+        tab.reload()
+      }
+    }
+  }
 
+  expect tried == 44
+}
+
+fn expect_place_kept(tab: BrowserTab) {
+  if tab.is_visible("Carry on") {
+    expect tab.is_focused("Carry on")
+  } else {
     // A disabled button keeps the place but not the focus, and Tab could run off the page's end.
     tab.press("shift+tab")
     expect tab.count(css(".bench:focus-within, .notes:focus-within")) == 1
-    tried += 1
   }
-
-  expect tried >= 3
 }

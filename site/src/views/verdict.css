@@ -15,6 +15,7 @@ footer {
   align-items: center;
   gap: 0.3rem 0.75rem;
   min-height: 1.9rem;
+  outline: none;
 }
 
 footer:empty { display: none; }

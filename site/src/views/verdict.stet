@@ -38,7 +38,8 @@ pub view Verdict(progress: Progress, on.carry_on) {
     for part in Part.all { <Gauge part={part} miss={latest} earlier={earlier}/> }
   </div>
 
-  <footer>
+  // This takes the focus when one of its buttons goes, so that Tab goes on from here.
+  <footer tabindex="-1">
     if round.stage != :mixing {
       for shown in faults_in(called, target) { <p class="diagnosis">{diagnosis(shown)}</p> }
     }
