@@ -1,5 +1,7 @@
 // Steps and questions that the page tests share.
+import json
 import test_tabs { BrowserTab, css }
+import ./drill/progress { Progress }
 
 // Each letter is a scoop: w, y, r, b, or k for black.
 pub fn scoop(tab: BrowserTab, letters: Str) {
@@ -17,6 +19,17 @@ pub fn scoop(tab: BrowserTab, letters: Str) {
 
 pub fn call(tab: BrowserTab, letters: Str) {
   scoop(tab, letters)
+  tab.click("It matches")
+}
+
+pub fn saved_text(tab: BrowserTab) -> Text {
+  tab.stored(:local, "progress") else panic("nothing was saved")
+}
+
+// The page keeps its answer a secret, so this reads it from the save.
+pub fn call_our_answer(tab: BrowserTab) {
+  progress = json.try_decode<Progress>(saved_text(tab)) else panic("the save is damaged")
+  for can in progress.round.job.answer.scoops() { tab.click("Add {can.name}") }
   tab.click("It matches")
 }
 

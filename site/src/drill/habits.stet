@@ -9,12 +9,19 @@ pub const rounds_remembered = 5
 
 const calls_averaged = 20
 
-// Whether the painter slipped in each of those rounds, from the oldest. A fresh mix tests for every
-// fault, and a rescue only for its own.
+// A fresh mix tests for every fault. A rescue tests only for its own, and one that misses without a
+// slip shows neither that the fault is there nor that it has gone.
+fn tests_for(entry: Entry, fault: Fault) -> Bool {
+  drilled = entry.drilled else return true
+  drilled == fault and (entry.slips.has(fault) or entry.is_matched_at_once())
+}
+
+// Whether the painter slipped in each of the latest rounds that tested for the fault, from the
+// oldest.
 pub fn record(log: [Entry], fault: Fault) -> List<Bool> {
   claim result == last_five_tests(log, fault).map(entry => entry.slips.has(fault))
 
-  tested = log.filter(entry => entry.drilled is none or entry.drilled == fault)
+  tested = log.filter(entry => tests_for(entry, fault))
   tested[max(tested.size - rounds_remembered, 0)..].map(entry => entry.slips.has(fault))
 }
 
@@ -28,14 +35,20 @@ pub fn is_habit(log: [Entry], fault: Fault) -> Bool {
   // Nobody is told that they have a habit for one slip.
   claim if result { log.count(entry => entry.slips.has(fault)) >= 2 }
 
-  spec tests = log.filter(entry => entry.drilled is none or entry.drilled == fault)
+  spec tests = log.filter(entry => is_test(entry, fault))
   prove tests.count(entry => entry.slips.has(fault)) <= log.count(entry => entry.slips.has(fault))
   recent_slips(log, fault) >= slips_for_habit
 }
 
 spec fn last_five_tests(log: [Entry], fault: Fault) -> [Entry] {
-  tests = log.filter(entry => entry.drilled is none or entry.drilled == fault)
+  tests = log.filter(entry => is_test(entry, fault))
   if tests.size <= 5 { tests } else { tests[tests.size - 5..] }
+}
+
+spec fn is_test(entry: Entry, fault: Fault) -> Bool {
+  entry.drilled is none
+    or (entry.drilled == fault and entry.slips.has(fault))
+    or (entry.drilled == fault and entry.target.accepts(entry.first_call))
 }
 
 // However bad the past has been, a painter can shake a habit off.

@@ -58,3 +58,11 @@ test "the eye is judged by the latest twenty fresh mixes" {
   misses = first_misses(List.filled(3, wild) + List.filled(19, fresh([])))
   expect misses.size == 20 and tendency(misses, :lightness).usual == some(("too light", 1))
 }
+
+test "a rescue is clean if its first call matches, and otherwise counts only if it's a slip" {
+  missed = Entry { ..rescued(:blue), first_call: Recipe { white: 1 }, calls: 2 }
+  expect missed.is_matched()
+  expect record([rescued(:blue), missed, Entry { ..missed, slips: [:blue] }], :blue)
+    == [false, true]
+  expect record([Entry { ..missed, drilled: none }], :blue) == [false]
+}

@@ -15,7 +15,8 @@ pub view HabitCards(progress: Progress, on.practice: Fault) {
       <p>
         "We go by your first call on each patch, and by what you dump before it. While a fault "
         "shows in {slips_for_habit} of your last {rounds_remembered}, it's a habit, "
-        "and every other bucket is a rescue."
+        "and every other bucket is a rescue. A rescue is clean only if your first call matches, "
+        "and one that misses without a slip gets no mark."
       </p>
     </hgroup>
     <div class="cards">

@@ -1,5 +1,5 @@
 import test_tabs { css, open_tab }
-import ../steps { botch, call, follow_hints, scoop, text_of }
+import ../steps { botch, call, call_our_answer, follow_hints, scoop, text_of }
 
 with test_tabs
 
@@ -85,5 +85,31 @@ test "falling short on a rescue is no habit of a paint that the painter never to
   }
 
   tab.click("Habits")
-  expect tab.attribute(css("[data-fault={paint}] .marks"), "aria-label") == "0 of the last 2"
+  expect tab.attribute(css("[data-fault={paint}] .marks"), "aria-label") == "0 of the last 0"
+}
+
+test "failed rescues get no mark and leave a habit as it was, and a matched one is clean" {
+  tab = open_tab("/")
+  botch(tab, "bb")
+  call(tab, "bb")
+  tab.click("Leave the seam")
+  for _ in 0..4 {
+    for label in ["Habits", "Rescue a bucket from blue"] { tab.click(label) }
+    call(tab, "kkk")
+    tab.click("Leave the seam")
+  }
+
+  tab.click("Logbook")
+  expect text_of(tab, ".stats dd") == "0 of 6 | 0 | 0"
+  tab.click("Habits")
+  expect text_of(tab, "[data-fault=blue] .badge") == "Habit"
+  expect tab.attribute(css("[data-fault=blue] .marks"), "aria-label") == "2 of the last 2"
+  expect tab.count(css("[data-fault=blue] :is(.slip, .clean)")) == 2
+  expect text_of(tab, "hgroup p").contains("one that misses without a slip gets no mark.")
+
+  tab.click("Rescue a bucket from blue")
+  call_our_answer(tab)
+  tab.click("Habits")
+  expect text_of(tab, "[data-fault=blue] .badge") == "Habit"
+  expect tab.attribute(css("[data-fault=blue] .marks"), "aria-label") == "2 of the last 3"
 }
