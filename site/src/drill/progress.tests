@@ -146,3 +146,21 @@ test "a second coat replaces the first, unless it's a seam and the first is a ma
   expect progress.wall.coats[progress.patch] == if is_kept { first } else { second }
   expect progress.wall_now() == progress.wall and progress.keeps_earlier_match() == is_kept
 }
+
+test "a habit outlasts more failed rescues than the logbook lists" {
+  set_time_limit(120s)
+  var progress = Progress()
+  for _ in 0..2 { progress.botch(Recipe { blue: 2 }) }
+
+  // Dealing is slow, so each round is this same rescue again.
+  progress.play(:practice(each(Fault.blue, Fault.surround)))
+  rescue = copy progress.round
+  for _ in 0..log_size + 5 {
+    progress.round = copy rescue
+    progress.call_with(Recipe { black: 3 })
+    progress.play(:leave)
+    expect habits.record(progress.log, :blue) == [true, true]
+  }
+
+  expect progress.rounds_played() == 107
+}
