@@ -110,6 +110,13 @@ pub fn Progress.play(edit self, move: Move) {
     @log == old @log
   }
 
+  // No move ends a habit, except one that ends a fresh mix, or a rescue whose first call matched.
+  claim every watched: Fault {
+    if habits.is_habit(old @log, watched) and not habits.is_habit(@log, watched) {
+      @log.last() is some(entry) and (entry.drilled is none or entry.is_matched_at_once())
+    }
+  }
+
   // No other move changes the wall, except to go on from one that's finished.
   claim if old @round.is_over() or not @round.is_over() {
     @wall == old @wall
