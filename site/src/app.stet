@@ -3,6 +3,7 @@ import widgets/shortcuts
 import widgets/tabs
 import widgets/toasts
 import widgets/tooltips
+import ./drill/history
 import ./drill/progress { Move }
 import ./keys
 import ./painter
@@ -60,7 +61,7 @@ view Page() {
             progress={painter.current}
             on.practice={begin_round(:practice(value))}
           />
-          :logbook => <Logbook log={painter.current.log} on.start_over={go_to_wall()}/>
+          :logbook => <Logbook log={history.latest(painter.current.log)} on.start_over={go_to_wall()}/>
         }
       </tabs.Panel>
     </main>

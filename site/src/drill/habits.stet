@@ -11,7 +11,7 @@ const calls_averaged = 20
 
 // A fresh mix tests for every fault. A rescue tests only for its own, and one that misses without a
 // slip shows neither that the fault is there nor that it has gone.
-fn tests_for(entry: Entry, fault: Fault) -> Bool {
+pub fn tests_for(entry: Entry, fault: Fault) -> Bool {
   drilled = entry.drilled else return true
   drilled == fault and (entry.slips.has(fault) or entry.is_matched_at_once())
 }

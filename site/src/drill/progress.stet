@@ -6,13 +6,11 @@ import ../paint/pigment { Can }
 import ./entry { Entry }
 import ./fault { Fault }
 import ./habits
+import ./history
 import ./job { Job, suits }
 import ./round { Round }
 import ./survey { every_wall_has_every_rescue }
 import ./wall { Wall }
-
-// The logbook keeps this many of the latest rounds.
-pub const log_size = 100
 
 pub type Move = scoop(Can) | call | dump | leave | next | practice(Fault)
 
@@ -148,9 +146,9 @@ pub fn Progress.play(edit self, move: Move) {
 // wall has gained just this coat, unless that's a seam and would cover a match.
 spec fn Progress.has_logged(self, before: Progress) -> Bool {
   entry = @log.last() else return false
-  kept = if before.log.size < 100 { before.log[..] } else { before.log[1..] }
+  kept = if before.log.size < 100 { before.log[..] } else { before.log[before.log.size - 99..] }
   is_covered = @round.stage == :matched or not before.wall.is_matched(@patch)
-  @log == kept + [entry]
+  history.latest(@log) == kept + [entry]
     and entry.is_true_of(@round)
     and entry.number == (before.log.last()?.number else 0) + 1
     and entry.motif == @wall.mural().patches[@patch].motif
@@ -165,7 +163,7 @@ fn Progress.finish(edit self) {
   claim @round == old @round and @has_logged(old self)
 
   @log.push(Entry.of_round(@round, @rounds_played() + 1, @motif()))
-  if @log.size > log_size { @log.remove(0) }
+  @log = history.trimmed(@log)
   if not @keeps_earlier_match() { @wall.coats[@patch] = @round.mix() }
 }
 

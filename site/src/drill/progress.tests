@@ -155,12 +155,12 @@ test "a habit outlasts more failed rescues than the logbook lists" {
   // Dealing is slow, so each round is this same rescue again.
   progress.play(:practice(each(Fault.blue, Fault.surround)))
   rescue = copy progress.round
-  for _ in 0..log_size + 5 {
+  for _ in 0..105 {
     progress.round = copy rescue
     progress.call_with(Recipe { black: 3 })
     progress.play(:leave)
     expect habits.record(progress.log, :blue) == [true, true]
   }
 
-  expect progress.rounds_played() == 107
+  expect progress.log.map(entry => entry.number) == [1, 2] + List.filled_by(100, at => at + 8)
 }

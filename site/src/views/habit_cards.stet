@@ -1,13 +1,14 @@
 // The screen that says what the page has learned about the painter.
 import ../drill/fault { Fault }
 import ../drill/habits { rounds_remembered, slips_for_habit }
+import ../drill/history
 import ../drill/progress { Progress }
 import ../paint/miss { Miss, Part }
 import ./habit_marks { HabitMarks }
 import ./lesson { Lesson }
 
 pub view HabitCards(progress: Progress, on.practice: Fault) {
-  misses = habits.first_misses(progress.log)
+  misses = habits.first_misses(history.latest(progress.log))
 
   <div class="screen">
     <hgroup>

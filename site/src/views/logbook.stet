@@ -3,7 +3,7 @@ import fields
 import extra/data_table { column }
 import widgets/dialog
 import ../drill/entry { Entry }
-import ../drill/progress { log_size }
+import ../drill/history { log_size }
 import ../painter
 import ./seam { Seam }
 import ./words { capitalized, listed }

@@ -1,4 +1,6 @@
+import json
 import test_tabs { css, open_tab }
+import ../drill/progress { Move, Progress }
 import ../steps { botch, call, scoop, text_of }
 
 with test_tabs
@@ -42,4 +44,26 @@ test "starting over asks first, and then erases everything" {
   expect tab.is_visible("Match the sun")
   tab.reload()
   expect tab.is_visible("Match the sun") and tab.count(css(".today, .slip")) == 0
+}
+
+test "the logbook lists a hundred rounds, though a habit rests on older ones" {
+  set_time_limit(120s)
+  var progress = Progress()
+  for _ in 0..2 {
+    for move in [Move.scoop(:blue), :scoop(:blue), :call, :leave, :next] { progress.play(move) }
+  }
+
+  for _ in 0..100 {
+    for move in [Move.practice(:blue), :scoop(:black), :scoop(:black), :call, :leave] {
+      progress.play(move)
+    }
+  }
+
+  tab = open_tab("/")
+  tab.store(:local, "progress", json.encode(progress))
+  tab.click("Logbook")
+  expect text_of(tab, ".stats dd") == "0 of 100 | 0 | 0"
+  tab.click("Habits")
+  expect tab.attribute(css("[data-fault=blue] .marks"), "aria-label") == "2 of the last 2"
+  expect tab.count(css(".eye")) == 0
 }

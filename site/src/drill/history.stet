@@ -1,0 +1,30 @@
+// Which of a painter's rounds are kept.
+import ./entry { Entry }
+import ./fault { Fault }
+import ./habits { record, rounds_remembered, tests_for }
+
+// The logbook lists this many of the latest rounds.
+pub const log_size = 100
+
+pub fn latest(log: [Entry]) -> [Entry] {
+  claim result == if log.size <= 100 { log } else { log[log.size - 100..] }
+
+  log[max(log.size - log_size, 0)..]
+}
+
+// The latest rounds, after any older ones that a fault is still judged by. Without those, a long
+// run of rounds that don't test for a habit would end it.
+pub fn trimmed(log: [Entry]) -> List<Entry> {
+  claim latest(result) == latest(log)
+  claim every fault: Fault { record(result, fault) == record(log, fault) }
+
+  var kept: List<Entry> = latest(log)
+  for at in reverse 0..log.size - kept.size {
+    entry = log[at]
+    if Fault.all.any(fault => tests_for(entry, fault) and record(kept, fault).size < rounds_remembered) {
+      kept.insert(0, entry)
+    }
+  }
+
+  kept
+}
