@@ -11,13 +11,16 @@ import ./drill/wall { Wall }
 import ./murals/mural { all_patches }
 import ./paint/fix { recipes_of }
 import ./paint/recipe { Recipe }
-import ./steps { follow_hints, text_of }
+import ./steps { call, follow_hints, text_of }
 
 // The page wrote these in January 2027.
 const blue_rescue: Str = embed "old_saves/blue_rescue.json"
 const seam_left: Str = embed "old_saves/seam_left.json"
 const new_shades: Str = embed "old_saves/new_shades.json"
 const finished_wall: Str = embed "old_saves/finished_wall.json"
+
+// The same page dealt this rescue and wrote this save, which was set up to be in the middle of it.
+const blue_added_to_blue: Str = embed "old_saves/blue_added_to_blue.json"
 
 fn open_save(save: Str) -> BrowserTab {
   tab = open_tab("/")
@@ -27,7 +30,7 @@ fn open_save(save: Str) -> BrowserTab {
 }
 
 test "an old save is read with nothing lost" {
-  save = each(blue_rescue, seam_left, new_shades, finished_wall)
+  save = each(blue_rescue, seam_left, new_shades, finished_wall, blue_added_to_blue)
   expect json.encode(json.decode<Progress>(save)) == save.trim()
 }
 
@@ -62,7 +65,15 @@ test "an old save keeps a finished wall" with test_tabs {
     == "The Harbor is finished! | You matched 5 of its 6 patches."
 }
 
-// Those saves are on four patches out of 180. The rest of these tests cover what any other save is
+test "an old save keeps a rescue that would no longer be dealt" with test_tabs {
+  tab = open_save(blue_added_to_blue)
+  expect tab.is_visible("Rescue the door") and not tab.has_text(css("body"), "couldn't be read")
+  call(tab, "wwwwwwwwbbbbb")
+  expect tab.is_visible("It's a match!")
+  expect text_of(tab, ".amounts") == "1 white, 3 yellow, 3 blue | 8 white, 5 blue | 8 white, 5 blue"
+}
+
+// Those saves are on five patches out of 180. The rest of these tests cover what any other save is
 // checked against as it loads: its patch, the colors of its buckets, and its rescue's fault.
 
 fn targets_of(mural: Int) -> List<Target> {

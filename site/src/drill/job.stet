@@ -55,15 +55,36 @@ pub fn Job.rescue(target: Target, drilled: Fault, seed: Int) -> Job? {
       and job.start.total() + job.answer.total() <= 22
   }
 
+  // The answer never adds the paint that spoiled the bucket, and is the shortest that doesn't.
+  // That's no claim of the type's, since older saves have answers that do add it.
+  claim if result is some(job) {
+    is_answer(job.answer, job.start, target, drilled) and every other: Recipe {
+      if is_answer(other, job.start, target, drilled) { job.answer.total() <= other.total() }
+    }
+  }
+
+  // Few buckets have no answer, and finding one is slow, so only those that are drawn are tried.
   var rng = random.new(seed)
-  start = try rng.choice(spoiled_buckets(target, drilled))
-  proof can_be_mended(start, target, drilled)
-  Job { target, start, answer: try fix.shortest(start, target.color()), fault: drilled }
+  var untried = spoiled_buckets(target, drilled)
+  loop {
+    start = try rng.choice(untried)
+    if answer_for(start, target, drilled) is some(answer) {
+      return Job { target, start, answer, fault: drilled }
+    }
+
+    untried.retain(other => other != start)
+  }
 }
 
 // Whether any bucket would make a rescue from this fault.
 pub spec fn suits(target: Target, drilled: Fault) -> Bool {
-  any start: Recipe { is_spoiled(start, target, drilled) }
+  any start: Recipe {
+    is_spoiled(start, target, drilled) and has_answer(start, target, drilled)
+  }
+}
+
+spec fn has_answer(start: Recipe, target: Target, drilled: Fault) -> Bool {
+  any more: Recipe { is_answer(more, start, target, drilled) }
 }
 
 spec fn is_spoiled(start: Recipe, target: Target, drilled: Fault) -> Bool {
@@ -75,30 +96,31 @@ spec fn is_spoiled(start: Recipe, target: Target, drilled: Fault) -> Bool {
     }
 }
 
-proof fn can_be_mended(start: Recipe, target: Target, drilled: Fault) {
-  require is_spoiled(start, target, drilled)
-  claim any more: Recipe {
-    is_fix(more, start, target.color()) and start.total() + more.total() == 22
+// Whether adding `more` makes a match with two scoops to spare, and adds none of the paint that
+// spoiled the bucket.
+pub spec fn is_answer(more: Recipe, start: Recipe, target: Target, drilled: Fault) -> Bool {
+  is_fix(more, start, target.color())
+    and start.total() + more.total() <= 22
+    and (drilled != :blue or more.blue == 0)
+    and (drilled != :black or more.black == 0)
+}
+
+fn answer_for(start: Recipe, target: Target, drilled: Fault) -> Recipe? {
+  claim if result is some(more) { is_answer(more, start, target, drilled) }
+  claim every other: Recipe {
+    if is_answer(other, start, target, drilled) {
+      result is some(more) and more.total() <= other.total()
+    }
   }
 
-  prove every whole: Recipe {
-    if whole.total() == 22 and is_part_of(start, whole) and target.accepts(whole) {
-      any more: Recipe {
-        is_fix(more, start, target.color()) and start.total() + more.total() == 22
-      }
-    }
-  } by {
-    rest = Recipe {
-      white: whole.white - start.white,
-      yellow: whole.yellow - start.yellow,
-      red: whole.red - start.red,
-      blue: whole.blue - start.blue,
-      black: whole.black - start.black,
-    }
+  more = try fix.shortest(start, target.color(), without: overdone_paint(drilled))
+  if start.total() + more.total() + spare_scoops <= capacity { more } else { none }
+}
 
-    prove start.plus(rest) == whole
-    prove is_fix(rest, start, target.color())
-  }
+table overdone_paint(fault: Fault) -> Can? {
+  :blue     => some(:blue)
+  :black    => some(:black)
+  :surround => none
 }
 
 // A search that's quick enough for the build to make on every wall. It tries only the smallest
@@ -112,6 +134,7 @@ pub fn plainly_suits(target: Target, drilled: Fault) -> Bool {
     is_part_of(start, whole)
       and smallest_miss <= start.color().points_from(target.color()) <= largest_miss
       and drilled.shows_in(start, target)
+      and answer_for(start, target, drilled) is not none
   })
 }
 

@@ -24,3 +24,21 @@ test "there's no rescue where the fault couldn't be mended" {
   lemon = Target { recipe: Recipe { white: 1, yellow: 3 }, surround: coral }
   expect Job.rescue(lemon, :black, 1) is none
 }
+
+const door = Target {
+  recipe: Recipe { white: 5, yellow: 1, blue: 4 },
+  surround: Color { lightness: 540, a: 160, b: 90 },
+}
+
+test "a bucket that only more blue could fix is never a rescue from blue" {
+  set_time_limit(120s)
+  green = Recipe { white: 1, yellow: 3, blue: 3 }
+  expect spoiled_buckets(door, :blue).has(green) and answer_for(green, door, :blue) is none
+  expect fix.shortest(green, door.color()) == Recipe { white: 8, blue: 5 }
+
+  // It used to be dealt for seed 2.
+  for seed in 0..30 {
+    job = Job.rescue(door, :blue, seed) else panic("there's no rescue")
+    expect job.start != green and job.answer.blue == 0
+  }
+}

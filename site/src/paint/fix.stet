@@ -1,5 +1,6 @@
 // Paint never comes back out of a bucket, so the only way to mend one is to add more.
 import ./color { Color }
+import ./pigment { Can }
 import ./recipe { Recipe, Scoops, capacity }
 
 // Whether adding `more` to the bucket makes a match without overflowing it.
@@ -13,25 +14,37 @@ pub proof fn a_fix_is_a_match_that_fits(more: Recipe, bucket: Recipe, target: Co
     == (bucket.total() + more.total() <= 24 and bucket.plus(more).color().matches(target))
 }
 
-// The fewest scoops that make the bucket match, or none if it's past saving.
-pub fn shortest(bucket: Recipe, target: Color) -> Recipe? {
-  claim if result is some(more) { is_fix(more, bucket, target) }
+// The fewest scoops that make the bucket match, or none if it's past saving. They take nothing from
+// the can that's named `without`.
+pub fn shortest(bucket: Recipe, target: Color, without: Can? = none) -> Recipe? {
+  claim if result is some(more) { is_fix(more, bucket, target) and leaves_out(more, without) }
 
   // Nobody is told to dump a bucket that could be saved, or to use more paint than it takes.
   claim every other: Recipe {
-    if is_fix(other, bucket, target) { result is some(more) and more.total() <= other.total() }
+    if is_fix(other, bucket, target) and leaves_out(other, without) {
+      result is some(more) and more.total() <= other.total()
+    }
   }
 
   for size in 0..=capacity - bucket.total() {
     // No smaller fix was passed over, so the first that's found is the shortest.
-    invariant every other: Recipe { other.total() >= size or not is_fix(other, bucket, target) }
+    invariant every other: Recipe {
+      other.total() >= size or not (is_fix(other, bucket, target) and leaves_out(other, without))
+    }
 
-    fixes = recipes_of(size).filter(more => is_fix(more, bucket, target))
+    fixes =
+      recipes_of(size).filter(more => leaves_out(more, without) and is_fix(more, bucket, target))
     closest = fixes.min_by(more => bucket.plus(more).color().squared_distance(target))
     if closest is some(more) { return more }
   }
 
   none
+}
+
+fn leaves_out(more: Recipe, without: Can?) -> Bool {
+  claim result == every can: Can { without != some(can) or more.scoops_of(can) == 0 }
+
+  more.scoops_of(without else return true) == 0
 }
 
 // Every recipe that has just this many scoops.

@@ -18,3 +18,9 @@ test "the last scoop of room can save a bucket" {
 test "one scoop of black ruins a clear yellow" {
   expect shortest(Recipe { black: 1 }, Recipe { yellow: 1 }.color()) is none
 }
+
+test "a fix that does without a can may be longer, or there may be none" {
+  bucket = Recipe { yellow: 2, blue: 2 }
+  expect shortest(bucket, leaf_green.color(), without: :white) == Recipe { yellow: 3 }
+  expect shortest(Recipe { yellow: 3 }, leaf_green.color(), without: :blue) is none
+}
