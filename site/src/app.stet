@@ -61,7 +61,10 @@ view Page() {
             progress={painter.current}
             on.practice={begin_round(:practice(value))}
           />
-          :logbook => <Logbook log={history.latest(painter.current.log)} on.start_over={go_to_wall()}/>
+          :logbook => <Logbook
+            log={history.latest(painter.current.log)}
+            on.start_over={go_to_wall()}
+          />
         }
       </tabs.Panel>
     </main>

@@ -1,10 +1,12 @@
-// Which of a painter's rounds are kept.
+// Which of a painter's rounds are kept, and what makes a list of them sound.
 import ./entry { Entry }
 import ./fault { Fault }
 import ./habits { record, rounds_remembered, tests_for }
 
 // The logbook lists this many of the latest rounds.
 pub const log_size = 100
+
+pub fn is_sound(log: [Entry]) -> Bool { log.all(entry => entry.has_sound_counts()) }
 
 pub fn latest(log: [Entry]) -> [Entry] {
   claim result == if log.size <= 100 { log } else { log[log.size - 100..] }
@@ -16,12 +18,15 @@ pub fn latest(log: [Entry]) -> [Entry] {
 // run of rounds that don't test for a habit would end it.
 pub fn trimmed(log: [Entry]) -> List<Entry> {
   claim latest(result) == latest(log)
+  claim if is_sound(log) { is_sound(result) }
   claim every fault: Fault { record(result, fault) == record(log, fault) }
 
   var kept: List<Entry> = latest(log)
   for at in reverse 0..log.size - kept.size {
     entry = log[at]
-    if Fault.all.any(fault => tests_for(entry, fault) and record(kept, fault).size < rounds_remembered) {
+    if Fault.all.any(
+      fault => tests_for(entry, fault) and record(kept, fault).size < rounds_remembered
+    ) {
       kept.insert(0, entry)
     }
   }

@@ -23,11 +23,30 @@ pub type Progress {
   // The painter is judged against the very color that's on the wall.
   claim @round.job.target == @wall.target(@patch)
 
+  claim history.is_sound(@log)
+
 pub Progress is Json
 
 pub fn Progress.new() -> Progress {
   wall = Wall {}
   Progress { wall, patch: 0, round: Round(Job.fresh(wall.target(0))) }
+}
+
+// A save's parts put back together, or none if the round doesn't fit the wall.
+pub fn Progress.resumed(wall: Wall, patch: PatchNumber, round: Round, log: [Entry]) -> Progress? {
+  proved require history.is_sound(log)
+
+  if round.job.target != wall.target(patch) { return none }
+  Progress { wall, patch, round, log }
+}
+
+// A save's wall and logbook, with a fresh mix in place of its round.
+pub fn Progress.dealt_on(wall: Wall, log: [Entry]) -> Progress {
+  proved require history.is_sound(log)
+
+  var progress = Progress { wall, patch: 0, round: Round(Job.fresh(wall.target(0))), log }
+  progress.deal(none)
+  progress
 }
 
 pub fn Progress.motif(self) -> Motif { @wall.mural().patches[@patch].motif }

@@ -1,5 +1,6 @@
 // A wall is a mural in progress. Half of each patch was painted yesterday, and the painter's coat
 // goes on the other half.
+import json { Json }
 import random
 import ../murals/garden { garden }
 import ../murals/harbor { harbor }
@@ -17,6 +18,8 @@ pub const wall_count = 30
 pub type WallNumber = Int where 0 <= it < wall_count
 
 pub data Wall { number: WallNumber = 0, coats: [Recipe?; patch_count] = [none; patch_count] }
+
+pub Wall is Json
 
 pub fn Wall.next(self) -> Wall { Wall { number: (@number + 1) % wall_count } }
 
