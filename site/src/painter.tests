@@ -1,7 +1,7 @@
 import json
 import random
 import test_tabs { BrowserTab, css, open_tab, wait }
-import ./steps { botch, call, scoop, text_of }
+import ./steps { botch, call, saved_text, scoop, text_of }
 
 with test_tabs
 
@@ -63,7 +63,7 @@ test "a painter is told when their save couldn't be read, and it's set aside" {
   sound = tab.stored(:local, "progress") else panic("nothing was saved")
   expect not is_warned(tab)
 
-  damaged = sound.replace(`"patch":1`, `"patch":2`)
+  damaged = sound.replace(`"patch":1`, `"patch";1`)
   tab.store(:local, "progress", damaged)
 
   // A tab that's already open goes on from the last save that it could read.
@@ -89,4 +89,122 @@ test "wherever a save is damaged, it's either loaded or the painter is told" {
     tab.store(:local, "progress", sample)
     wait(1s)
   }
+}
+
+// The sun and the whale are matched, and the tree's bucket has one white.
+fn begin_the_tree() -> BrowserTab {
+  tab = open_tab("/")
+  for letters in ["yyyyyr", "wwwwwbb"] {
+    call(tab, letters)
+    tab.click("Carry on")
+  }
+
+  scoop(tab, "w")
+  tab
+}
+
+fn damage(tab: BrowserTab, sound: Str, damaged: Str) -> Text {
+  expect saved_text(tab).contains(sound)
+  text = saved_text(tab).replace(sound, damaged)
+  tab.store(:local, "progress", text)
+  text
+}
+
+fn warnings(tab: BrowserTab) -> List<Text> {
+  tab.texts(css("[data-kind=error]")).map(text => "{text.replace("×", "").trim()}")
+}
+
+fn warning_that(news: Str) -> List<Text> {
+  ["Some of your saved progress couldn't be read. {news} Your next move will replace that save."]
+}
+
+fn logbook_rounds(tab: BrowserTab) -> Text { text_of(tab, "tbody tr > :nth-child(-n + 2)") }
+
+test "a round that doesn't fit is lost alone, and the next move sets the damaged text aside" {
+  tab = begin_the_tree()
+  damaged = damage(tab, `"patch":2`, `"patch":3`)
+  for _ in 0..2 {
+    tab.reload()
+    expect tab.is_visible("Match the tree") and tab.is_visible("0 of 24 scoops")
+    expect tab.is_visible("The Harbor · 2 of 6 patches painted")
+    expect warnings(tab) == warning_that("The bucket was lost.")
+  }
+
+  tab.click("Logbook")
+  expect text_of(tab, ".stats dd") == "2 of 2 | 2 | 0" and saved_text(tab) == damaged
+  tab.click("Wall")
+  scoop(tab, "y")
+  expect tab.stored(:local, "progress.unread") == damaged
+  tab.reload()
+  expect not is_warned(tab)
+    and tab.is_visible("Match the tree")
+    and tab.is_visible("1 of 24 scoops")
+}
+
+test "a logbook entry that's damaged is lost alone" {
+  (sound, damaged) = each(
+    (`"sun"`, `"nonsense"`),
+    (`"dumped":0,"slips":[]},`, `"dumped":-1,"slips":[]},`),
+    (`"dumped":0,"slips":[]},`, `"dumped":9223372036854775807,"slips":[]},`),
+  )
+
+  tab = begin_the_tree()
+  _ = damage(tab, sound, damaged)
+  tab.reload()
+  expect tab.count(css(".today")) == 2 and text_of(tab, `[aria-label="Add white"] .count`) == "1"
+  expect warnings(tab) == warning_that("Part of the logbook was lost.")
+  tab.click("Logbook")
+  expect logbook_rounds(tab) == "Whale | 2"
+}
+
+test "a damaged wall takes its round with it, and leaves the logbook" {
+  tab = begin_the_tree()
+  _ = damage(tab, `"number":0`, `"number":30`)
+  tab.reload()
+  expect tab.is_visible("Match the sun") and tab.is_visible("The Harbor · 0 of 6 patches painted")
+  expect warnings(tab) == warning_that("The wall and the bucket were lost.")
+  tab.click("Logbook")
+  expect text_of(tab, ".stats dd") == "2 of 2 | 2 | 0"
+}
+
+test "the entries that are kept still show their habits" {
+  tab = open_tab("/")
+  for letters in ["y", "bb", "bb"] { botch(tab, letters) }
+  _ = damage(tab, `"sun"`, `"nonsense"`)
+  tab.reload()
+  expect text_of(tab, "[data-fault=blue] .badge") == "Habit"
+  expect tab.attribute(css("[data-fault=blue] .marks"), "aria-label") == "2 of the last 2"
+}
+
+test "an open tab loses nothing of its last good save, and doesn't say that it has" {
+  tab = begin_the_tree()
+  damaged = damage(tab, `"number":0`, `"number":30`)
+  expect warnings(tab).size == 1 and not warnings(tab)[0].contains("lost")
+  scoop(tab, "y")
+  expect tab.stored(:local, "progress.unread") == damaged
+  tab.reload()
+  expect tab.is_visible("Match the tree") and tab.is_visible("2 of 24 scoops")
+}
+
+test "tabs that have read no good save follow a damaged one, and then each other" {
+  first = open_tab("/")
+  first.store(:local, "progress", sample.replace(`"sun"`, `"nonsense"`))
+  second = open_tab("/")
+  for tab in [first, second] { expect tab.is_visible("Rescue the cloud") }
+
+  scoop(first, "w")
+  scoop(second, "w")
+  for tab in [first, second] {
+    expect text_of(tab, ".can .count") == "10 | 2 | 1"
+    expect warnings(tab) == warning_that("Part of the logbook was lost.")
+  }
+}
+
+test "what was salvaged can be played on when nothing more can be saved" {
+  tab = begin_the_tree()
+  damaged = damage(tab, `"patch":2`, `"patch":3`)
+  tab.reload()
+  tab.set_storage_full(true)
+  call(tab, "wwyyyyb")
+  expect tab.is_visible("It's a match!") and saved_text(tab) == damaged
 }

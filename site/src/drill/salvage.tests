@@ -89,3 +89,30 @@ test "text that isn't JSON has no parts, and JSON that isn't a save has lost the
   expect salvage(each("7", "[]", "\{}"))
     == Salvage { progress: Progress(), losses: [:logbook, :wall, :round] }
 }
+
+test "whichever character of a save is damaged, the wall and the entries that it's not in are kept" {
+  set_time_limit(120s)
+  stray = each("", "9", "-", "x")
+  progress = sample()
+  text = json.encode(progress)
+  var tried = 0
+  for at in 0..text.size {
+    damaged = "{text[..at]}{stray}{text[at + 1..]}"
+    kept = (salvage(damaged) else continue).progress
+    if damaged.contains("\"wall\":{json.encode(progress.wall)}") {
+      expect kept.wall == progress.wall
+    }
+
+    for entry in progress.log {
+      if damaged.contains(`"log":[`) and damaged.contains(json.encode(entry)) {
+        expect kept.log.any(other => Entry { ..other, number: entry.number } == entry)
+      }
+    }
+
+    // What's kept is saved by the next move, and has to open whole.
+    expect json.try_decode<Progress>(json.encode(kept)) == kept
+    tried += 1
+  }
+
+  expect tried > 500
+}
