@@ -208,3 +208,19 @@ test "what was salvaged can be played on when nothing more can be saved" {
   call(tab, "wwyyyyb")
   expect tab.is_visible("It's a match!") and saved_text(tab) == damaged
 }
+
+test "rounds whose numbers don't rise are numbered afresh, and the next one ends" {
+  number = each("1", "9223372036854775807")
+  tab = begin_the_tree()
+  _ = damage(tab, `"number":2`, "\"number\":{number}")
+  tab.reload()
+  tab.click("Logbook")
+  expect logbook_rounds(tab) == "Whale | 2 | Sun | 1"
+  expect warnings(tab) == warning_that("The logbook's rounds were numbered afresh.")
+
+  tab.click("Wall")
+  call(tab, "wyyyyb")
+  expect tab.is_visible("It's a match!")
+  tab.click("Logbook")
+  expect logbook_rounds(tab) == "Tree | 3 | Whale | 2 | Sun | 1"
+}
