@@ -6,7 +6,7 @@ import ./fault { Fault }
 import ./round { Round }
 import ./target { Target }
 
-// A count in a save that's larger than this is damage.
+// A count or a round's number in a save that's larger than this is damage.
 pub const largest_count = 1_000_000_000
 
 // What the logbook keeps of a round that's over. `drilled` is a rescue's fault.

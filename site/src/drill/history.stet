@@ -1,12 +1,28 @@
 // Which of a painter's rounds are kept, and what makes a list of them sound.
-import ./entry { Entry }
+import ./entry { Entry, largest_count }
 import ./fault { Fault }
 import ./habits { record, rounds_remembered, tests_for }
 
 // The logbook lists this many of the latest rounds.
 pub const log_size = 100
 
-pub fn is_sound(log: [Entry]) -> Bool { log.all(entry => entry.has_sound_counts()) }
+pub fn is_sound(log: [Entry]) -> Bool {
+  log.all(entry => entry.has_sound_counts()) and is_well_numbered(log)
+}
+
+// The logbook sorts and finds its rows by their numbers, and adds one for the next round's.
+pub fn is_well_numbered(log: [Entry]) -> Bool {
+  claim result == every at, entry in log {
+    1 <= entry.number <= 1_000_000_000 and (at == 0 or log[at - 1].number < entry.number)
+  }
+
+  for at, entry in log {
+    previous = if at == 0 { 0 } else { log[at - 1].number }
+    if not (previous < entry.number <= largest_count) { return false }
+  }
+
+  true
+}
 
 pub fn latest(log: [Entry]) -> [Entry] {
   claim result == if log.size <= 100 { log } else { log[log.size - 100..] }
