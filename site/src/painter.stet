@@ -38,7 +38,7 @@ task warn_of_unreadable_save {
 }
 
 fn warning(shown: Salvage?) -> Text {
-  Salvage { losses, .. } = shown
+  Salvage { losses, is_renumbered, .. } = shown
     else return "Your saved progress couldn't be read, and your next move will replace it. "
       + "If this tab has been open for a while, try reloading first."
 
@@ -48,6 +48,7 @@ fn warning(shown: Salvage?) -> Text {
     text += " {lost} {if losses.size == 1 { "was" } else { "were" }} lost."
   }
 
+  if is_renumbered { text += " The logbook's rounds were numbered afresh." }
   text + " Your next move will replace that save."
 }
 

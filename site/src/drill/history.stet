@@ -24,6 +24,16 @@ pub fn is_well_numbered(log: [Entry]) -> Bool {
   true
 }
 
+// The same rounds, numbered from 1.
+pub fn renumbered(log: [Entry]) -> List<Entry> {
+  require log.size <= largest_count
+  claim result.size == log.size
+  claim every at, entry in log { result[at] == Entry { ..entry, number: at + 1 } }
+  claim every fault: Fault { record(result, fault) == record(log, fault) }
+
+  List.filled_by(log.size, at => Entry { ..log[at], number: at + 1 })
+}
+
 pub fn latest(log: [Entry]) -> [Entry] {
   claim result == if log.size <= 100 { log } else { log[log.size - 100..] }
 

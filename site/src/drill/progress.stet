@@ -3,7 +3,7 @@ import json { Json }
 import ../murals/motif { Motif }
 import ../murals/mural { PatchNumber, all_patches }
 import ../paint/pigment { Can }
-import ./entry { Entry }
+import ./entry { Entry, largest_count }
 import ./fault { Fault }
 import ./habits
 import ./history
@@ -161,15 +161,24 @@ pub fn Progress.play(edit self, move: Move) {
   if @round.is_over() and not was_over { @finish() }
 }
 
-// The logbook has gained just this round, and has lost only what's over a hundred rounds old. The
-// wall has gained just this coat, unless that's a seam and would cover a match.
+// The logbook has gained just this round, and has lost only what's over a hundred rounds old. Its
+// numbers change only when they pass a billion. The wall has gained just this coat, unless that's a
+// seam and would cover a match.
 spec fn Progress.has_logged(self, before: Progress) -> Bool {
   entry = @log.last() else return false
   kept = if before.log.size < 100 { before.log[..] } else { before.log[before.log.size - 99..] }
   is_covered = @round.stage == :matched or not before.wall.is_matched(@patch)
-  history.latest(@log) == kept + [entry]
+  number = (before.log.last()?.number else 0) + 1
+  listed = history.latest(@log)
+  has_kept = if number <= 1_000_000_000 {
+    listed == kept + [entry] and entry.number == number
+  } else {
+    listed.size == kept.size + 1
+      and every at, earlier in kept { listed[at] == Entry { ..earlier, number: listed[at].number } }
+  }
+
+  has_kept
     and entry.is_true_of(@round)
-    and entry.number == (before.log.last()?.number else 0) + 1
     and entry.motif == @wall.mural().patches[@patch].motif
     and (@wall.number, @patch) == (before.wall.number, before.patch)
     and every at, coat in @wall.coats {
@@ -181,8 +190,9 @@ fn Progress.finish(edit self) {
   proved require @round.is_over()
   claim @round == old @round and @has_logged(old self)
 
-  @log.push(Entry.of_round(@round, @rounds_played() + 1, @motif()))
-  @log = history.trimmed(@log)
+  number = @rounds_played() + 1
+  log = history.trimmed(@log + [Entry.of_round(@round, number, @motif())])
+  @log = if number > largest_count { history.renumbered(log) } else { log }
   if not @keeps_earlier_match() { @wall.coats[@patch] = @round.mix() }
 }
 

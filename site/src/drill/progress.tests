@@ -164,3 +164,13 @@ test "a habit outlasts more failed rescues than the logbook lists" {
 
   expect progress.log.map(entry => entry.number) == [1, 2] + List.filled_by(100, at => at + 8)
 }
+
+test "the round after the billionth numbers the logbook afresh" {
+  var progress = Progress()
+  progress.solve()
+  progress.log[0].number = 999_999_999
+  progress.solve()
+  expect progress.log.map(entry => entry.number) == [999_999_999, 1_000_000_000]
+  progress.solve()
+  expect progress.log.map(entry => entry.number) == [1, 2, 3]
+}

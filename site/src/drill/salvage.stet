@@ -9,7 +9,7 @@ import ./wall { Wall }
 
 pub type Loss = logbook | some_entries | wall | round
 
-pub data Salvage { progress: Progress, losses: List<Loss> }
+pub data Salvage { progress: Progress, losses: List<Loss>, is_renumbered: Bool }
 
 // Each part of a save, and each entry of its logbook, is none if it couldn't be read.
 data Parts { log: List<Entry?>?, wall: Wall?, patch: PatchNumber?, round: Round? }
@@ -41,14 +41,17 @@ fn entries_in(node: json.Node) -> List<Entry?>? {
 fn assemble(parts: Parts) -> Salvage {
   var losses = List<Loss>()
   entries = parts.log else []
-  log = entries.filter_map(entry => entry).filter(entry => entry.has_sound_counts())
+  sound = entries.filter_map(entry => entry).filter(entry => entry.has_sound_counts())
+  is_renumbered = not history.is_well_numbered(sound)
+  log = if is_renumbered { history.renumbered(sound) } else { sound }
   if log.size < entries.size or parts.log is none {
     losses.push(if log.is_empty() { :logbook } else { :some_entries })
   }
 
   if parts.wall is none { losses.push(:wall) }
-  if resumed(parts, log) is some(progress) { return Salvage { progress, losses } }
-  Salvage { progress: Progress.dealt_on(parts.wall else Wall {}, log), losses: losses + [:round] }
+  if resumed(parts, log) is some(progress) { return Salvage { progress, losses, is_renumbered } }
+  losses.push(:round)
+  Salvage { progress: Progress.dealt_on(parts.wall else Wall {}, log), losses, is_renumbered }
 }
 
 fn resumed(parts: Parts, log: [Entry]) -> Progress? {

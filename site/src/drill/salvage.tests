@@ -37,8 +37,8 @@ test "an entry that can't be read, or whose counts are out of range, is dropped 
   )
 
   progress = sample()
-  Salvage { progress: kept, losses } = salvaged(progress, sound, damaged)
-  expect losses == [:some_entries] and kept.log == progress.log[1..]
+  Salvage { progress: kept, losses, is_renumbered } = salvaged(progress, sound, damaged)
+  expect not is_renumbered and losses == [:some_entries] and kept.log == progress.log[1..]
   expect (kept.wall, kept.patch, kept.round) == (progress.wall, progress.patch, progress.round)
 }
 
@@ -50,15 +50,17 @@ test "counts from nothing to a billion are sound" {
 
 test "a logbook that isn't a list costs neither the wall nor the round" {
   progress = sample()
-  Salvage { progress: kept, losses } = salvaged(progress, `"log":`, `"log":7,"other":`)
-  expect losses == [:logbook] and kept.log.is_empty()
+  Salvage { progress: kept, losses, is_renumbered } =
+    salvaged(progress, `"log":`, `"log":7,"other":`)
+  expect not is_renumbered and losses == [:logbook] and kept.log.is_empty()
   expect kept.wall == progress.wall and kept.round == progress.round
 }
 
 test "a round is lost with its wall, even if it would fit the first one" {
   progress = sample()
-  Salvage { progress: kept, losses } = salvaged(progress, `"number":0`, `"number":30`)
-  expect losses == [:wall, :round] and kept.log == progress.log
+  Salvage { progress: kept, losses, is_renumbered } =
+    salvaged(progress, `"number":0`, `"number":30`)
+  expect not is_renumbered and losses == [:wall, :round] and kept.log == progress.log
   expect kept.wall == Wall {} and kept.patch == 0 and kept.round == Progress().round
 }
 
@@ -71,8 +73,11 @@ test "a round that's unsound or doesn't fit gives way to a fresh mix on the firs
   )
 
   progress = sample()
-  Salvage { progress: kept, losses } = salvaged(progress, sound, damaged)
-  expect losses == [:round] and kept.log == progress.log and kept.wall == progress.wall
+  Salvage { progress: kept, losses, is_renumbered } = salvaged(progress, sound, damaged)
+  expect not is_renumbered
+    and losses == [:round]
+    and kept.log == progress.log
+    and kept.wall == progress.wall
   expect kept.patch == 2 and kept.round == Round(Job.fresh(progress.wall.target(2)))
 }
 
@@ -87,7 +92,7 @@ test "a round that's lost from a finished wall gives way to the next wall" {
 test "text that isn't JSON has no parts, and JSON that isn't a save has lost them all" {
   expect salvage(each("", "\{", "nonsense")) is none
   expect salvage(each("7", "[]", "\{}"))
-    == Salvage { progress: Progress(), losses: [:logbook, :wall, :round] }
+    == Salvage { progress: Progress(), losses: [:logbook, :wall, :round], is_renumbered: false }
 }
 
 test "whichever character of a save is damaged, the wall and the entries that it's not in are kept" {
@@ -115,4 +120,28 @@ test "whichever character of a save is damaged, the wall and the entries that it
   }
 
   expect tried > 500
+}
+
+test "numbers are kept if they strictly rise within 1 to a billion, and otherwise start from 1" {
+  numbers = [Int.min_value(), 0, 1, 2, 7, 1_000_000_000, 1_000_000_001, Int.max_value()]
+  (first, second) = (each(numbers), each(numbers))
+  progress = sample()
+  log = [Entry { ..progress.log[0], number: first }, Entry { ..progress.log[1], number: second }]
+  kept = salvaged(progress, json.encode(progress.log), json.encode(log))
+
+  is_sound = 1 <= first < second <= 1_000_000_000
+  expect kept.is_renumbered != is_sound and kept.losses.is_empty()
+  expect kept.progress.log == if is_sound { log[..] } else { progress.log[..] }
+
+  // The next round ends, and its save opens whole.
+  var after = kept.progress
+  after.play(:dump)
+  after = solved(after, then_next: false)
+  expect after.log.map(entry => entry.motif) == [:sun, :whale, :tree]
+  expect json.try_decode<Progress>(json.encode(after)) == after
+}
+
+test "a bad number on an entry that's dropped leaves the others' numbers alone" {
+  kept = salvaged(sample(), `"number":1,"motif":"sun"`, `"number":9,"motif":"nonsense"`)
+  expect not kept.is_renumbered and kept.progress.log.map(entry => entry.number) == [2]
 }
