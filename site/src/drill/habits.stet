@@ -61,6 +61,72 @@ pub proof fn four_clean_mixes_end_a_habit(
   require log == past + clean, clean.size >= 4
   require every entry in clean { entry.drilled is none and not entry.slips.has(fault) }
   claim not is_habit(log, fault)
+
+  proof filter_all(clean, entry => is_test(entry, fault))
+  proof filter_join(past, clean, entry => is_test(entry, fault))
+  prove log.filter(entry => is_test(entry, fault))
+    == past.filter(entry => is_test(entry, fault)) + clean
+
+  spec marks = record(log, fault)
+  prove every at in 1..marks.size { not marks[at] }
+}
+
+pub proof fn a_failed_rescue_ends_no_habit(log: [Entry]) {
+  require log.size > 0
+
+  spec (past, last) = (log[..log.size - 1], log[log.size - 1])
+  claim if last.drilled is not none and not last.is_matched_at_once() {
+    every fault: Fault { is_habit(log, fault) or not is_habit(past, fault) }
+  }
+
+  prove log == past + [last]
+  prove every fault: Fault {
+    last.drilled is none
+      or last.is_matched_at_once()
+      or is_habit(log, fault)
+      or not is_habit(past, fault)
+  } by {
+    before = past.filter(entry => is_test(entry, fault))
+    after = log.filter(entry => is_test(entry, fault))
+    prove after == if is_test(last, fault) { before + [last] } else { before }
+    if is_test(last, fault) and last.slips.has(fault) {
+      (five_before, five_after) = (last_five_tests(past, fault), last_five_tests(log, fault))
+      prove five_after
+        == if before.size < 5 { five_before + [last] } else { five_before[1..] + [last] }
+      prove five_after.count(entry => entry.slips.has(fault))
+        >= five_before.count(entry => entry.slips.has(fault))
+    }
+  }
+}
+
+// The oldest round gets a mark just if it tested for the fault, and fewer than five later ones did.
+pub proof fn record_from_oldest(log: [Entry], fault: Fault) {
+  require log.size > 0
+
+  spec later = record(log[1..], fault)
+  claim record(log, fault)
+    == if tests_for(log[0], fault) and later.size < 5 {
+      [log[0].slips.has(fault)] + later
+    } else {
+      later
+    }
+
+  prove log == [log[0]] + log[1..]
+  spec (all, rest) =
+    (log.filter(entry => is_test(entry, fault)), log[1..].filter(entry => is_test(entry, fault)))
+  prove all == if is_test(log[0], fault) { [log[0]] + rest } else { rest }
+}
+
+pub proof fn numbers_change_no_record(log: [Entry], other: [Entry], fault: Fault) {
+  require other.size == log.size
+  require every at, entry in log { other[at] == Entry { ..entry, number: other[at].number } }
+  claim record(other, fault) == record(log, fault)
+
+  if log.size > 0 {
+    numbers_change_no_record(log[1..], other[1..], fault)
+    record_from_oldest(log, fault)
+    record_from_oldest(other, fault)
+  }
 }
 
 // The habit that most needs drilling. Habits that are equally bad take turns.

@@ -31,7 +31,12 @@ pub fn renumbered(log: [Entry]) -> List<Entry> {
   claim every at, entry in log { result[at] == Entry { ..entry, number: at + 1 } }
   claim every fault: Fault { record(result, fault) == record(log, fault) }
 
-  List.filled_by(log.size, at => Entry { ..log[at], number: at + 1 })
+  fresh = List.filled_by(log.size, at => Entry { ..log[at], number: at + 1 })
+  prove every fault: Fault { record(fresh, fault) == record(log, fault) } by {
+    habits.numbers_change_no_record(log, fresh, fault)
+  }
+
+  fresh
 }
 
 pub fn latest(log: [Entry]) -> [Entry] {
@@ -44,16 +49,38 @@ pub fn latest(log: [Entry]) -> [Entry] {
 // run of rounds that don't test for a habit would end it.
 pub fn trimmed(log: [Entry]) -> List<Entry> {
   claim latest(result) == latest(log)
-  claim if is_sound(log) { is_sound(result) }
+  claim if log.all(entry => entry.has_sound_counts()) {
+    result.all(entry => entry.has_sound_counts())
+  }
+
+  claim if is_well_numbered(log) { is_well_numbered(result) }
   claim every fault: Fault { record(result, fault) == record(log, fault) }
 
   var kept: List<Entry> = latest(log)
   for at in reverse 0..log.size - kept.size {
+    invariant latest(kept) == latest(log) and kept.size >= 100 or log.size <= 100 and kept == log
+    invariant if log.all(entry => entry.has_sound_counts()) {
+      kept.all(entry => entry.has_sound_counts())
+    }
+
+    invariant if is_well_numbered(log) {
+      is_well_numbered(kept) and (at == 0 or log[at - 1].number < kept[0].number)
+    }
+
+    invariant every fault: Fault { record(kept, fault) == record(log[at..], fault) }
+
     entry = log[at]
+    spec before = kept
     if Fault.all.any(
       fault => tests_for(entry, fault) and record(kept, fault).size < rounds_remembered
     ) {
       kept.insert(0, entry)
+      prove kept[1..] == before
+    }
+
+    prove every fault: Fault { record(kept, fault) == record(log[at..], fault) } by {
+      habits.record_from_oldest(kept, fault)
+      habits.record_from_oldest(log[at..], fault)
     }
   }
 

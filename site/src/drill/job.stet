@@ -67,6 +67,13 @@ pub fn Job.rescue(target: Target, drilled: Fault, seed: Int) -> Job? {
   var rng = random.new(seed)
   var untried = spoiled_buckets(target, drilled)
   loop {
+    invariant every start in untried { is_spoiled(start, target, drilled) }
+    invariant every start: Recipe {
+      if is_spoiled(start, target, drilled) and has_answer(start, target, drilled) {
+        untried.has(start)
+      }
+    }
+
     start = try rng.choice(untried)
     if answer_for(start, target, drilled) is some(answer) {
       return Job { target, start, answer, fault: drilled }
@@ -74,6 +81,10 @@ pub fn Job.rescue(target: Target, drilled: Fault, seed: Int) -> Job? {
 
     untried.retain(other => other != start)
   }
+}
+
+pub spec fn Job.has_clean_answer(self) -> Bool {
+  (@fault != some(:blue) or @answer.blue == 0) and (@fault != some(:black) or @answer.black == 0)
 }
 
 // Whether any bucket would make a rescue from this fault.
@@ -98,7 +109,7 @@ spec fn is_spoiled(start: Recipe, target: Target, drilled: Fault) -> Bool {
 
 // Whether adding `more` makes a match with two scoops to spare, and adds none of the paint that
 // spoiled the bucket.
-pub spec fn is_answer(more: Recipe, start: Recipe, target: Target, drilled: Fault) -> Bool {
+spec fn is_answer(more: Recipe, start: Recipe, target: Target, drilled: Fault) -> Bool {
   is_fix(more, start, target.color())
     and start.total() + more.total() <= 22
     and (drilled != :blue or more.blue == 0)

@@ -43,10 +43,19 @@ pub fn Progress.resumed(wall: Wall, patch: PatchNumber, round: Round, log: [Entr
 // A save's wall and logbook, with a fresh mix in place of its round.
 pub fn Progress.dealt_on(wall: Wall, log: [Entry]) -> Progress {
   proved require history.is_sound(log)
+  claim result.is_fresh_on(wall) and result.log == log
 
   var progress = Progress { wall, patch: 0, round: Round(Job.fresh(wall.target(0))), log }
   progress.deal(none)
   progress
+}
+
+// Whether a fresh mix waits on the first bare patch of that wall, or of the next if it's finished.
+pub spec fn Progress.is_fresh_on(self, wall: Wall) -> Bool {
+  @wall == (if wall.coats.has(none) { wall } else { wall.next() })
+    and @round == Round(Job.fresh(@wall.target(@patch)))
+    and @wall.coats[@patch] is none
+    and every earlier in 0..@patch { @wall.coats[earlier] is not none }
 }
 
 pub fn Progress.motif(self) -> Motif { @wall.mural().patches[@patch].motif }
@@ -98,6 +107,9 @@ pub fn Progress.play(edit self, move: Move) {
     @round.is_untouched() and @round.job.fault == some(asked)
   }
 
+  // No rescue is dealt whose answer adds the paint that spoiled it.
+  claim if @round.job != old @round.job { @round.job.has_clean_answer() }
+
   // A scoop goes in the bucket, a call is judged by its color, and a dump gives the job back.
   claim if move is :scoop(can) and not old @round.is_over() and old @round.mix().total() < 24 {
     @round.job == old @round.job and @round.added == old @round.added + [can]
@@ -128,11 +140,7 @@ pub fn Progress.play(edit self, move: Move) {
   }
 
   // No move ends a habit, except one that ends a fresh mix, or a rescue whose first call matched.
-  claim every watched: Fault {
-    if habits.is_habit(old @log, watched) and not habits.is_habit(@log, watched) {
-      @log.last() is some(entry) and (entry.drilled is none or entry.is_matched_at_once())
-    }
-  }
+  claim @has_earned_any_cure(old self)
 
   // No other move changes the wall, except to go on from one that's finished.
   claim if old @round.is_over() or not @round.is_over() {
@@ -186,12 +194,24 @@ spec fn Progress.has_logged(self, before: Progress) -> Bool {
     }
 }
 
+spec fn Progress.has_earned_any_cure(self, before: Progress) -> Bool {
+  every watched: Fault {
+    if habits.is_habit(before.log, watched) and not habits.is_habit(@log, watched) {
+      @log.last() is some(entry) and (entry.drilled is none or entry.is_matched_at_once())
+    }
+  }
+}
+
 fn Progress.finish(edit self) {
   proved require @round.is_over()
   claim @round == old @round and @has_logged(old self)
+  claim @has_earned_any_cure(old self)
 
   number = @rounds_played() + 1
-  log = history.trimmed(@log + [Entry.of_round(@round, number, @motif())])
+  longer = @log + [Entry.of_round(@round, number, @motif())]
+  prove longer[..longer.size - 1] == @log
+  proof habits.a_failed_rescue_ends_no_habit(longer)
+  log = history.trimmed(longer)
   @log = if number > largest_count { history.renumbered(log) } else { log }
   if not @keeps_earlier_match() { @wall.coats[@patch] = @round.mix() }
 }
@@ -199,6 +219,9 @@ fn Progress.finish(edit self) {
 fn Progress.deal(edit self, drilled: Fault?) {
   claim @round.job.fault == drilled and @round == Round(@round.job) and @log == old @log
   claim @wall == if old @wall.is_finished() { old @wall.next() } else { old @wall }
+
+  claim @round.job.has_clean_answer()
+  claim if drilled is none { @is_fresh_on(old @wall) }
 
   // A coat is never painted over while a bare patch would do.
   claim @wall.coats[@patch] is none
@@ -221,6 +244,7 @@ fn Progress.find_rescue(self, wall: Wall, drilled: Fault) -> (PatchNumber, Job)?
   claim result is some((patch, job))
     and job.fault == some(drilled)
     and job.target == wall.target(patch)
+    and job.has_clean_answer()
 
   claim if result is some((patch, _)) {
     wall.coats[patch] is none or no_bare_patch_suits(wall, drilled)

@@ -39,6 +39,34 @@ fn entries_in(node: json.Node) -> List<Entry?>? {
 }
 
 fn assemble(parts: Parts) -> Salvage {
+  // Every sound entry is kept, in order, whatever has happened to the rest. Only its number may
+  // change, and only if the numbers were bad.
+  spec readable = (parts.log else []).filter_map(entry => entry)
+  spec owed = readable.filter(entry => entry.has_sound_counts())
+  claim result.is_renumbered != history.is_well_numbered(owed)
+  claim result.progress.log.size == owed.size and every at, entry in owed {
+    result.progress.log[at]
+      == if result.is_renumbered { Entry { ..entry, number: at + 1 } } else { entry }
+  }
+
+  // A round is kept just if it fits a wall that was kept. Otherwise there's a fresh mix on the
+  // first bare patch of that wall, of the next if it's finished, or of the first if it was lost.
+  claim if parts.wall is some(wall)
+      and parts.patch is some(patch)
+      and parts.round is some(round)
+      and round.job.target == wall.target(patch) {
+    (result.progress.wall, result.progress.patch, result.progress.round) == (wall, patch, round)
+      and not result.losses.has(:round)
+  } else {
+    result.progress.is_fresh_on(parts.wall else Wall {}) and result.losses.has(:round)
+  }
+
+  // The painter is told of every other loss too, and of none that didn't happen.
+  spec has_lost_entries = parts.log is none or owed.size < (parts.log else []).size
+  claim result.losses.has(:wall) == (parts.wall is none)
+  claim result.losses.has(:logbook) == (has_lost_entries and owed.is_empty())
+  claim result.losses.has(:some_entries) == (has_lost_entries and not owed.is_empty())
+
   var losses = List<Loss>()
   entries = parts.log else []
   sound = entries.filter_map(entry => entry).filter(entry => entry.has_sound_counts())
