@@ -63,9 +63,6 @@ pub proof fn four_clean_mixes_end_a_habit(
   claim not is_habit(log, fault)
 
   proof filter_all(clean, entry => is_test(entry, fault))
-  proof filter_join(past, clean, entry => is_test(entry, fault))
-  prove log.filter(entry => is_test(entry, fault))
-    == past.filter(entry => is_test(entry, fault)) + clean
 
   spec marks = record(log, fault)
   prove every at in 1..marks.size { not marks[at] }
@@ -79,7 +76,6 @@ pub proof fn a_failed_rescue_ends_no_habit(log: [Entry]) {
     every fault: Fault { is_habit(log, fault) or not is_habit(past, fault) }
   }
 
-  prove log == past + [last]
   prove every fault: Fault {
     last.drilled is none
       or last.is_matched_at_once()
@@ -111,7 +107,6 @@ pub proof fn record_from_oldest(log: [Entry], fault: Fault) {
       later
     }
 
-  prove log == [log[0]] + log[1..]
   spec (all, rest) =
     (log.filter(entry => is_test(entry, fault)), log[1..].filter(entry => is_test(entry, fault)))
   prove all == if is_test(log[0], fault) { [log[0]] + rest } else { rest }
@@ -125,7 +120,6 @@ pub proof fn numbers_change_no_record(log: [Entry], other: [Entry], fault: Fault
   if log.size > 0 {
     numbers_change_no_record(log[1..], other[1..], fault)
     record_from_oldest(log, fault)
-    record_from_oldest(other, fault)
   }
 }
 

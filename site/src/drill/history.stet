@@ -58,29 +58,21 @@ pub fn trimmed(log: [Entry]) -> List<Entry> {
 
   var kept: List<Entry> = latest(log)
   for at in reverse 0..log.size - kept.size {
-    invariant latest(kept) == latest(log) and kept.size >= 100 or log.size <= 100 and kept == log
-    invariant if log.all(entry => entry.has_sound_counts()) {
-      kept.all(entry => entry.has_sound_counts())
-    }
-
+    // What's kept has the same marks as all the rounds that have been looked at.
+    invariant every fault: Fault { record(kept, fault) == record(log[at..], fault) }
     invariant if is_well_numbered(log) {
       is_well_numbered(kept) and (at == 0 or log[at - 1].number < kept[0].number)
     }
 
-    invariant every fault: Fault { record(kept, fault) == record(log[at..], fault) }
-
     entry = log[at]
-    spec before = kept
     if Fault.all.any(
       fault => tests_for(entry, fault) and record(kept, fault).size < rounds_remembered
     ) {
       kept.insert(0, entry)
-      prove kept[1..] == before
     }
 
     prove every fault: Fault { record(kept, fault) == record(log[at..], fault) } by {
       habits.record_from_oldest(kept, fault)
-      habits.record_from_oldest(log[at..], fault)
     }
   }
 
