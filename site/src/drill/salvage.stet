@@ -23,7 +23,7 @@ pub fn salvage(text: Str) -> Salvage? {
   assemble(Parts {
     log: entries_in(doc.at("log")),
     wall: part<Wall>(doc.at("wall")),
-    patch: PatchNumber.of(doc.at("patch").as_int() else -1),
+    patch: patch_in(doc.at("patch")),
     round: part<Round>(doc.at("round")),
   })
 }
@@ -31,6 +31,8 @@ pub fn salvage(text: Str) -> Salvage? {
 fn part<T: Json + Owned>(node: json.Node) -> T? {
   some(node.decode<T>()) catch _ { none }
 }
+
+fn patch_in(node: json.Node) -> PatchNumber? { PatchNumber.of(try node.as_int()) }
 
 fn entries_in(node: json.Node) -> List<Entry?>? {
   var entries = List<Entry?>()
