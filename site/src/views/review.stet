@@ -5,6 +5,8 @@ import ./trail { Trail }
 import ./words { listed }
 
 pub view Review(round: Round) {
+  note = comparison(round)
+
   <section class="sheet" aria-label="Recipes">
     <dl>
       if round.job.fault is none {
@@ -16,7 +18,7 @@ pub view Review(round: Round) {
         <Scoops label="We'd add" recipe={round.job.answer}/>
       }
     </dl>
-    <p class="comparison">{comparison(round)}</p>
+    if not note.is_empty() { <p class="comparison">{note}</p> }
     <Trail round={round}/>
   </section>
 }
@@ -35,23 +37,26 @@ view Scoops(label: Str, recipe: Recipe) {
 
 fn comparison(round: Round) -> Text {
   (yours, ours) = (tally(round.added), round.job.answer)
-  extra = yours.total() - ours.total()
-  var text = if yours == ours {
-    "That's our recipe, scoop for scoop."
-  } else if extra == 0 {
-    "You used as much paint as we did."
-  } else {
-    direction = if extra > 0 { "more" } else { "less" }
-    "You used {extra.abs().with_noun("scoop", "scoops")} {direction} than we did."
-  }
+  var sentences = List<Text>()
+
+  // After a seam, using less paint would read as praise.
+  if round.stage == :matched { sentences.push(amounts_compared(yours, ours)) }
 
   needless = yours.cans().filter(can => ours.scoops_of(can) == 0).map(can => "{can.name}")
-  if not needless.is_empty() { text += " We did without {listed(needless)}." }
+  if not needless.is_empty() { sentences.push("We did without {listed(needless)}.") }
 
   dumped = round.scoops_dumped()
   if dumped > 0 {
-    text += " You also dumped {dumped.with_noun("scoop", "scoops")}."
+    sentences.push("You also dumped {dumped.with_noun("scoop", "scoops")}.")
   }
 
-  text
+  sentences.join(" ")
+}
+
+fn amounts_compared(yours: Recipe, ours: Recipe) -> Text {
+  if yours == ours { return "That's our recipe, scoop for scoop." }
+  extra = yours.total() - ours.total()
+  if extra == 0 { return "You used as much paint as we did." }
+  direction = if extra > 0 { "more" } else { "less" }
+  "You used {extra.abs().with_noun("scoop", "scoops")} {direction} than we did."
 }

@@ -1,5 +1,5 @@
 import test_tabs { css, open_tab }
-import ../steps { call, scoop, text_of }
+import ../steps { botch, call, scoop, text_of }
 
 with test_tabs
 
@@ -11,7 +11,7 @@ test "our recipe is a secret until the round is over" {
   expect text_of(tab, "dt") == "Your recipe | Our recipe"
   expect text_of(tab, ".amounts") == "1 yellow, 1 red | 5 yellow, 1 red"
   expect tab.count(css(".scoops i")) == 8
-  expect text_of(tab, ".comparison") == "You used 4 scoops less than we did."
+  expect tab.count(css(".comparison")) == 0
 }
 
 test "the comparison counts extra scoops, needless cans and dumped paint" {
@@ -44,9 +44,21 @@ test "a rescue compares only what was added" {
   expect text_of(tab, ".comparison") == "You used 3 scoops more than we did."
 }
 
-test "another recipe of the same size used as much paint" {
+test "a match by another recipe may use as much paint, or less" {
   tab = open_tab("/")
-  call(tab, "yyyrrr")
-  tab.click("Leave the seam")
+  call(tab, "wyyr")
+  expect text_of(tab, ".comparison") == "You used 2 scoops less than we did. We did without white."
+  tab.click("Carry on")
+  botch(tab, "w")
+  call(tab, "wwwyyyb")
   expect text_of(tab, ".comparison") == "You used as much paint as we did."
+}
+
+test "after a seam, amounts aren't compared, but needless cans and dumped paint are still told" {
+  tab = open_tab("/")
+  scoop(tab, "k")
+  tab.click("Dump it")
+  call(tab, "b".repeat(each(2, 6, 9)))
+  tab.click("Leave the seam")
+  expect text_of(tab, ".comparison") == "We did without blue. You also dumped 1 scoop."
 }
