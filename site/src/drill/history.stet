@@ -49,6 +49,7 @@ pub fn latest(log: [Entry]) -> [Entry] {
 // run of rounds that don't test for a habit would end it.
 pub fn trimmed(log: [Entry]) -> List<Entry> {
   claim latest(result) == latest(log)
+  claim result.size <= 115
   claim if log.all(entry => entry.has_sound_counts()) {
     result.all(entry => entry.has_sound_counts())
   }
@@ -63,6 +64,10 @@ pub fn trimmed(log: [Entry]) -> List<Entry> {
     invariant if is_well_numbered(log) {
       is_well_numbered(kept) and (at == 0 or log[at - 1].number < kept[0].number)
     }
+
+    // Each older round that's kept adds a mark, and each of the three faults has at most five.
+    invariant kept.size
+      <= 100 + record(kept, :blue).size + record(kept, :black).size + record(kept, :surround).size
 
     entry = log[at]
     if Fault.all.any(

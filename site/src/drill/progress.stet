@@ -139,6 +139,9 @@ pub fn Progress.play(edit self, move: Move) {
     @log == old @log
   }
 
+  // A finished round leaves at most 115 saved rounds, however many there were before it.
+  claim if @round.is_over() and not old @round.is_over() { @log.size <= 115 }
+
   // No move ends a habit, except one that ends a fresh mix, or a rescue whose first call matched.
   claim @has_earned_any_cure(old self)
 
@@ -204,7 +207,7 @@ spec fn Progress.has_earned_any_cure(self, before: Progress) -> Bool {
 
 fn Progress.finish(edit self) {
   proved require @round.is_over()
-  claim @round == old @round and @has_logged(old self)
+  claim @round == old @round and @has_logged(old self) and @log.size <= 115
   claim @has_earned_any_cure(old self)
 
   number = @rounds_played() + 1
