@@ -1,0 +1,70 @@
+// The painters who share a browser, as one tab knows them.
+import crc
+import json { Json }
+import ./id { Id }
+import ./names { SavedName }
+import ./save { Save }
+
+// The texts that the browser holds for one painter.
+pub data Stored { id: Id, name: Text?, progress: Text? }
+
+// The seal shows which of two painters was given a name, if damage gives it to both.
+data Label { name: Text, seal: u32? = none }
+
+Label is Json { is_saved = true }
+
+fn seal(id: Id, name: Str) -> u32 { crc.crc32(0, "{id.key(:name)} {name}") }
+
+pub fn name_text(id: Id, name: Str) -> Text { json.encode(Label { name, seal: seal(id, name) }) }
+
+fn Stored.saved_name(self) -> SavedName? {
+  label = try json.try_decode<Label>(try @name)
+  name = names.checked(label.name, []) catch _ { return none }
+  SavedName { name, is_sealed: label.seal == seal(@id, name) }
+}
+
+// A name that isn't `saved` is a stand-in. The first painter's is `unset` until it's first saved.
+pub type Naming = saved | unset | lost
+
+pub data Painter { key id: Id, name: Text, naming: Naming, save: Save }
+
+pub type Crew { pub readonly painters: List<Painter> }
+
+// The crew that a tab opens with.
+pub fn Crew.new(stored: [Stored]) -> Crew { gathered(stored, []) }
+
+pub fn Crew.catch_up(edit self, stored: [Stored]) { self = gathered(stored, @painters) }
+
+fn gathered(stored: [Stored], known: [Painter]) -> Crew {
+  saved_names = stored.map(texts => texts.saved_name())
+  called = names.settled(saved_names)
+  painters = List.filled_by(stored.size, at => {
+    texts = stored[at]
+    naming: Naming = if names.keeps_name(saved_names, at) {
+      :saved
+    } else if texts.id == id.first_id and texts.name is none {
+      :unset
+    } else {
+      :lost
+    }
+
+    Painter { id: texts.id, name: called[at], naming, save: save_of(texts, known) }
+  })
+
+  Crew { painters }
+}
+
+fn save_of(texts: Stored, known: [Painter]) -> Save {
+  painter = known.first_where(it => it.id == texts.id) else return Save().caught_up(texts.progress)
+
+  painter.save.caught_up(texts.progress)
+}
+
+pub fn Crew.find(self, wanted: Id) -> read Painter? {
+  @painters.first_where(painter => painter.id == wanted)
+}
+
+pub fn Crew.set_save(edit self, own: Id, take save: Save) {
+  at = @painters.find_where(painter => painter.id == own) else return
+  @painters[at].save = save
+}
