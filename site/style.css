@@ -27,6 +27,10 @@ html, body { background: var(--muted); }
 .masthead [role=tablist] { border: 0; box-shadow: none; }
 [role=tabpanel] { padding: 0; }
 
+.masthead hgroup { display: flex; flex-flow: row wrap; align-items: center; gap: 0 1.5rem; min-width: 0; }
+.masthead .turn { margin: 0; overflow-wrap: anywhere; }
+.turn b { color: var(--foreground); }
+
 .masthead h1 { display: flex; align-items: center; gap: 0.6rem; font-size: 1.3rem; }
 
 /* The mark is a patch whose halves don't quite match. */

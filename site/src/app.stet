@@ -3,7 +3,6 @@ import widgets/shortcuts
 import widgets/tabs
 import widgets/toasts
 import widgets/tooltips
-import ./drill/history
 import ./drill/progress { Move }
 import ./keys
 import ./painter
@@ -12,7 +11,7 @@ import ./views/logbook { Logbook }
 import ./views/mixing { Mixing }
 
 // Nothing starts a painter over unless they've said yes to a dialog first.
-claim before painter.start_over() { dialog.confirm returned true }
+claim before painter.start_over(_) { dialog.confirm returned true }
 
 table Screen | label: Str {
   wall       | "Wall"
@@ -42,7 +41,16 @@ view Page() {
 
   <div class="page" on.keydown={press(event)}>
     <header id="top" class="masthead">
-      <h1>"Mixing to Match the Wall"</h1>
+      <hgroup>
+        <h1>"Mixing to Match the Wall"</h1>
+        <p class="turn" role="status">
+          if painter.current is some(current) {
+            <b>{current.name}</b> "'s turn"
+          } else {
+            "Nobody's turn"
+          }
+        </p>
+      </hgroup>
       <tabs.Tabs
         id="screens"
         aria-label="Screens"
@@ -55,16 +63,13 @@ view Page() {
     </header>
     <main>
       <tabs.Panel id="screens">
-        match @screen {
-          :wall => <Mixing progress={painter.current} on.carry_on={begin_round(:next)}/>
-          :habits => <HabitCards
-            progress={painter.current}
-            on.practice={begin_round(:practice(value))}
-          />
-          :logbook => <Logbook
-            log={history.latest(painter.current.log)}
-            on.start_over={go_to_wall()}
-          />
+        if painter.current is some(current) {
+          progress = current.save.progress
+          match @screen {
+            :wall => <Mixing key={current.id} progress={progress} on.carry_on={begin_round(:next)}/>
+            :habits => <HabitCards progress={progress} on.practice={begin_round(:practice(value))}/>
+            :logbook => <Logbook key={current.id} owner={current} on.start_over={go_to_wall()}/>
+          }
         }
       </tabs.Panel>
     </main>

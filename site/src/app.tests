@@ -10,6 +10,14 @@ test "the page opens on six half-painted patches and an empty bucket" {
   expect tab.is_disabled("It matches") and tab.is_disabled("Dump it")
 }
 
+test "every screen says whose turn it is" {
+  tab = open_tab("/")
+  for label in ["Habits", "Logbook", "Wall"] {
+    tab.click(label)
+    expect text_of(tab, ".turn") == "Painter 1's turn"
+  }
+}
+
 test "the bucket shows the mixture, in whatever order it was scooped" {
   tab = open_tab("/")
   scoop(tab, each("yyyb", "byyy", "ybyy"))

@@ -1,64 +1,56 @@
-// The page's state, which is saved in the browser after every move. The views read it, and change
-// it only by the functions here.
-import json
+// The page's state, which is the crew and this tab's turn. Each change is saved in the browser at
+// once. The views read it, and change it only by the functions here.
 import storage
 import widgets/toasts
+import ./crew/crew { Crew, Painter }
+import ./crew/device
+import ./crew/id { Id }
 import ./drill/progress { Move, Progress }
-import ./drill/salvage { Loss, Salvage }
-import ./views/words { capitalized, listed }
+import ./views/warning { warning }
 
-const key = "progress"
+pub var everyone = Crew(device.read_all())
 
-// What can be kept of the save, if it was damaged when this tab last found it changed.
-var salvaged = salvage_save()
+// It's none from when this tab's painter is removed until someone is chosen.
+pub var turn: Id? = @everyone.painters[0].id
 
-live other_tabs = storage.watch(key, on.outside_change: @salvaged = salvage_save())
+pub live current = if @turn is some(id) { @everyone.find(id) } else { none }
 
-// A slot shows its default only while it has read no good save, so an open tab goes on from its
-// last one. The next move sets damaged text aside.
-live saved = storage.slot(key, @salvaged?.progress else Progress())
+live other_tabs = storage.watch("", on.outside_change: catch_up())
 
-pub live current = @saved.value
-
-fn salvage_save() -> Salvage? {
-  text = try Storage.get(:local, key)
-  if json.try_decode<Progress>(text) is none { salvage.salvage(text) } else { none }
+// Every change begins with this, since a tab that was frozen may have missed another's writes.
+fn catch_up() {
+  @everyone.catch_up(device.read_all())
+  if @current is none { @turn = none }
 }
 
-// A save that a newer version of the page wrote is still there until the next move.
-task warn_of_unreadable_save {
-  run while @saved.is_unreadable
-  restart on @salvaged
+// A save that a newer version of the page wrote is still there until its painter's next move.
+task warn_of_damage {
+  run while @current is some(painter) and warning(painter) is some(text)
 
-  toasts.show(
-    warning(if @saved.found is none { @salvaged } else { none }),
-    kind: :error,
-    duration: 0s,
-  )
+  toasts.show(text, kind: :error, duration: 0s)
 }
 
-fn warning(shown: Salvage?) -> Text {
-  Salvage { losses, is_renumbered, .. } = shown
-    else return "Your saved progress couldn't be read, and your next move will replace it. "
-      + "If this tab has been open for a while, try reloading first."
+task warn_of_unsaved_moves {
+  run while @everyone.painters.any(painter => painter.save.is_unsaved)
 
-  var text = "Some of your saved progress couldn't be read."
-  if not losses.is_empty() {
-    lost = capitalized(listed(losses.map(loss => "{part_name(loss)}")))
-    text += " {lost} {if losses.size == 1 { "was" } else { "were" }} lost."
-  }
-
-  if is_renumbered { text += " The logbook's rounds were numbered afresh." }
-  text + " Your next move will replace that save."
+  text = "Your changes couldn't be saved on this device."
+  _ = await toasts.show_with_button(text, "OK", kind: :error, duration: 0s)
 }
 
-table part_name(loss: Loss) -> Str {
-  :logbook      => "the logbook"
-  :some_entries => "part of the logbook"
-  :wall         => "the wall"
-  :round        => "the bucket"
+pub fn play(move: Move) {
+  catch_up()
+  painter = @current else return
+  var progress = copy painter.save.progress
+  progress.play(move)
+  keep(painter, progress)
 }
 
-pub fn play(move: Move) { @saved.change(it => it.play(move)) }
+pub fn start_over(id: Id) {
+  catch_up()
+  if @everyone.find(id) is some(painter) { keep(painter, Progress()) }
+}
 
-pub fn start_over() { @saved.set(Progress()) }
+fn keep(painter: Painter, progress: Progress) {
+  @everyone.set_save(painter.id, device.write_progress(painter.id, painter.save, progress))
+  if painter.naming != :saved and device.write_name(painter.id, painter.name) { catch_up() }
+}

@@ -35,6 +35,22 @@ test "the drill goes on when nothing more can be saved" {
   tab.set_storage_full(true)
   call(tab, "yyyyr")
   expect tab.is_visible("It's a match!")
+  expect tab.count(css(".toast"), showing: "Your changes couldn't be saved on this device.") == 1
+
+  tab.set_storage_full(false)
+  tab.click("Carry on")
+  expect tab.count(css(".toast")) == 0
+  tab.reload()
+  expect tab.is_visible("Match the whale")
+}
+
+test "a sound save that has more than the page knows of is set aside by the next move" {
+  tab = open_tab("/")
+  scoop(tab, "yy")
+  expect tab.stored_keys(:local) == ["name", "progress"]
+  newer = damage(tab, `"patch":0`, `"patch":0,"brush":3`)
+  scoop(tab, "yy")
+  expect not is_warned(tab) and tab.stored(:local, "progress.replaced") == newer
 }
 
 test "a save that's damaged, or that breaks a rule, isn't loaded" {
@@ -115,7 +131,9 @@ fn warnings(tab: BrowserTab) -> List<Text> {
 }
 
 fn warning_that(news: Str) -> List<Text> {
-  ["Some of your saved progress couldn't be read. {news} Your next move will replace that save."]
+  [
+    "Some of Painter 1's saved progress couldn't be read. {news} Their next move will replace that save.",
+  ]
 }
 
 fn logbook_rounds(tab: BrowserTab) -> Text { text_of(tab, "tbody tr > :nth-child(-n + 2)") }

@@ -1,6 +1,6 @@
 // Why a change to the crew wasn't made.
 pub table Refusal | reason: Str {
-  blank_name | "A name needs at least one character that isn't a space."
-  long_name  | "A name can have at most 20 characters."
-  taken_name | "Another painter already has that name."
+  blank_name      | "A name needs at least one character that isn't a space."
+  long_name       | "A name can have at most 20 characters."
+  taken_name      | "Another painter already has that name."
 }

@@ -25,7 +25,7 @@ pub type Progress {
 
   claim history.is_sound(@log)
 
-pub Progress is Json
+pub Progress is Json { is_saved = true }
 
 pub fn Progress.new() -> Progress {
   wall = Wall {}

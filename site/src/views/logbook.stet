@@ -2,6 +2,7 @@
 import fields
 import extra/data_table { column }
 import widgets/dialog
+import ../crew/crew { Painter }
 import ../drill/entry { Entry }
 import ../drill/history { log_size }
 import ../painter
@@ -37,19 +38,21 @@ fn line_for(entry: Entry) -> Line {
   }
 }
 
-pub view Logbook(log: [Entry], on.start_over) {
+pub view Logbook(owner: Painter, on.start_over) {
   fn ask_to_start_over() {
-    detail = "This erases your wall, your habits and this logbook."
+    detail = "This erases {owner.name}'s wall, habits and logbook, and nobody else's."
     if await dialog.confirm(
-      "Start over?",
+      "Start {owner.name} over?",
       detail: detail,
       accept: "Erase it all",
       is_destructive: true,
     ) {
-      painter.start_over()
+      painter.start_over(owner.id)
       await on.start_over()
     }
   }
+
+  log = history.latest(owner.save.progress.log)
 
   <div class="screen">
     <header class="row">

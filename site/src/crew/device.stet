@@ -1,0 +1,36 @@
+// Reads and writes the browser's storage. A storage.slot has one key for as long as it lasts, and
+// painters come and go, so this does for each painter what a slot would.
+import json
+import ../drill/progress { Progress }
+import ./crew { Stored, name_text }
+import ./id { Id, ids_in }
+import ./save { Save }
+
+pub fn read_all() -> List<Stored> {
+  ids_in(Storage.keys(:local)).map(id => Stored {
+    id,
+    name: Storage.get(:local, id.key(:name)),
+    progress: Storage.get(:local, id.key(:progress)),
+  })
+}
+
+// Stores a painter's progress in place of `before`, and returns what the tab then knows.
+pub fn write_progress(id: Id, before: Save, progress: Progress) -> Save {
+  key = id.key(:progress)
+  if before.text is some(earlier) {
+    if before.damage is not none { _ = Storage.set(:local, "{key}.unread", earlier) }
+    if before.is_foreign { _ = Storage.set(:local, "{key}.replaced", earlier) }
+  }
+
+  text = json.encode(progress)
+  if Storage.set(:local, key, text) {
+    Save { progress, text, is_trusted: true }
+  } else {
+    Save { ..before, progress, is_trusted: true, is_unsaved: true }
+  }
+}
+
+// Returns false if the browser wouldn't store it.
+pub fn write_name(id: Id, name: Str) -> Bool {
+  Storage.set(:local, id.key(:name), name_text(id, name))
+}
