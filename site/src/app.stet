@@ -9,6 +9,7 @@ import ./painter
 import ./views/habit_cards { HabitCards }
 import ./views/logbook { Logbook }
 import ./views/mixing { Mixing }
+import ./views/roster { Roster }
 
 // Nothing starts a painter over unless they've said yes to a dialog first.
 claim before painter.start_over(_) { dialog.confirm returned true }
@@ -17,6 +18,7 @@ table Screen | label: Str {
   wall       | "Wall"
   habits     | "Habits"
   logbook    | "Logbook"
+  crew | "Crew"
 }
 
 view Page() {
@@ -63,13 +65,11 @@ view Page() {
     </header>
     <main>
       <tabs.Panel id="screens">
-        if painter.current is some(current) {
-          progress = current.save.progress
-          match @screen {
-            :wall => <Mixing key={current.id} progress={progress} on.carry_on={begin_round(:next)}/>
-            :habits => <HabitCards progress={progress} on.practice={begin_round(:practice(value))}/>
-            :logbook => <Logbook key={current.id} owner={current} on.start_over={go_to_wall()}/>
-          }
+        match (@screen, painter.current) {
+          (:crew, _) | (_, none) => <Roster on.choose={go_to_wall()}/>
+          (:wall, some(current)) => <Mixing key={current.id} progress={current.save.progress} on.carry_on={begin_round(:next)}/>
+          (:habits, some(current)) => <HabitCards progress={current.save.progress} on.practice={begin_round(:practice(value))}/>
+          (:logbook, some(current)) => <Logbook key={current.id} owner={current} on.start_over={go_to_wall()}/>
         }
       </tabs.Panel>
     </main>

@@ -12,7 +12,7 @@ test "the page opens on six half-painted patches and an empty bucket" {
 
 test "every screen says whose turn it is" {
   tab = open_tab("/")
-  for label in ["Habits", "Logbook", "Wall"] {
+  for label in ["Habits", "Logbook", "Crew", "Wall"] {
     tab.click(label)
     expect text_of(tab, ".turn") == "Painter 1's turn"
   }

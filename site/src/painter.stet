@@ -5,17 +5,23 @@ import widgets/toasts
 import ./crew/crew { Crew, Painter }
 import ./crew/device
 import ./crew/id { Id }
+import ./crew/refusal { Refusal }
 import ./drill/progress { Move, Progress }
 import ./views/warning { warning }
 
 pub var everyone = Crew(device.read_all())
 
 // It's none from when this tab's painter is removed until someone is chosen.
-pub var turn: Id? = @everyone.painters[0].id
+pub var turn: Id? = opening_turn()
 
 pub live current = if @turn is some(id) { @everyone.find(id) } else { none }
 
 live other_tabs = storage.watch("", on.outside_change: catch_up())
+
+fn opening_turn() -> Id {
+  if device.read_turn() is some(id) and @everyone.find(id) is not none { return id }
+  @everyone.painters[0].id
+}
 
 // Every change begins with this, since a tab that was frozen may have missed another's writes.
 fn catch_up() {
@@ -53,4 +59,26 @@ pub fn start_over(id: Id) {
 fn keep(painter: Painter, progress: Progress) {
   @everyone.set_save(painter.id, device.write_progress(painter.id, painter.save, progress))
   if painter.naming != :saved and device.write_name(painter.id, painter.name) { catch_up() }
+}
+
+// Returns false if that painter has been removed.
+pub fn choose(id: Id) -> Bool {
+  catch_up()
+  if @everyone.find(id) is none { return false }
+  @turn = id
+  device.write_turn(id)
+  true
+}
+
+pub fn add(typed: Str) fails Refusal {
+  catch_up()
+  (id, name) = @everyone.admit(typed, Random.below(1 << 50))
+  if not (save_stand_ins() and device.write_name(id, name)) { fail Refusal.not_stored }
+  _ = choose(id)
+}
+
+// A stand-in name depends on the others' names, so it's saved before those change. That also keeps
+// a first painter who has nothing else saved. Returns false if the browser wouldn't store one.
+fn save_stand_ins() -> Bool {
+  @everyone.painters.all(it => it.naming == :saved or device.write_name(it.id, it.name))
 }

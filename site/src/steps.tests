@@ -1,6 +1,6 @@
 // Steps and questions that the page tests share.
 import json
-import test_tabs { BrowserTab, css }
+import test_tabs { BrowserTab, css, open_tab }
 import ./drill/progress { Progress }
 
 // Each letter is a scoop: w, y, r, b, or k for black.
@@ -53,4 +53,45 @@ pub fn follow_hints(tab: BrowserTab) {
   }
 
   tab.click("It matches")
+}
+
+pub fn add_painter(tab: BrowserTab, name: Str) {
+  tab.click("Crew")
+  tab.type("New painter's name", name)
+  tab.click("Add painter")
+}
+
+pub fn switch_to(tab: BrowserTab, name: Str) {
+  tab.click("Crew")
+  tab.click("Switch to {name}")
+}
+
+// Each painter's name, habits and totals, as the Crew screen lists them.
+pub fn crew_of(tab: BrowserTab) -> List<Text> {
+  tab.click("Crew")
+  tab.texts(css(".name, tbody tr > :nth-child(n + 2):not(:last-child)")).chunks(5).map(cells => cells.join(" | "))
+}
+
+// Ana overdoes the blue, and has put one white in a rescue. It's the turn of Ben, who has just
+// matched his second patch.
+pub fn ana_and_ben() -> BrowserTab {
+  tab = open_tab("/")
+  call(tab, "bb")
+  tab.click("Leave the seam")
+  expect text_of(tab, ".comparison") == "We did without blue."
+  tab.click("Carry on")
+  botch(tab, "bb")
+  expect tab.is_visible("Rescue the tree") and text_of(tab, ".can .count") == "1 | 4 | 2"
+  scoop(tab, "w")
+
+  add_painter(tab, "Ben")
+  expect tab.is_visible("Match the sun") and tab.is_visible("The Harbor · 0 of 6 patches painted")
+  scoop(tab, "yy")
+  tab.click("Dump it")
+  call(tab, "yyyyyr")
+  tab.click("Carry on")
+  expect tab.is_visible("Match the whale")
+  call(tab, "wwwww")
+  call(tab, "bb")
+  tab
 }

@@ -3,7 +3,10 @@ import crc
 import json { Json }
 import ./id { Id }
 import ./names { SavedName }
+import ./refusal { Refusal }
 import ./save { Save }
+
+pub const largest_crew = 12
 
 // The texts that the browser holds for one painter.
 pub data Stored { id: Id, name: Text?, progress: Text? }
@@ -67,4 +70,11 @@ pub fn Crew.find(self, wanted: Id) -> read Painter? {
 pub fn Crew.set_save(edit self, own: Id, take save: Save) {
   at = @painters.find_where(painter => painter.id == own) else return
   @painters[at].save = save
+}
+
+// The id and the name of a painter who's to be added. `token` is a random number.
+pub fn Crew.admit(self, typed: Str, token: Int) -> (Id, Text) fails Refusal {
+  if @painters.size >= largest_crew { fail Refusal.full_crew }
+  name = names.checked(typed, @painters.map(painter => painter.name))
+  (Id { place: @painters[@painters.size - 1].id.place + 1, token }, name)
 }

@@ -3,7 +3,7 @@
 import json
 import ../drill/progress { Progress }
 import ./crew { Stored, name_text }
-import ./id { Id, ids_in }
+import ./id { Id, ids_in, owner }
 import ./save { Save }
 
 pub fn read_all() -> List<Stored> {
@@ -34,3 +34,11 @@ pub fn write_progress(id: Id, before: Save, progress: Progress) -> Save {
 pub fn write_name(id: Id, name: Str) -> Bool {
   Storage.set(:local, id.key(:name), name_text(id, name))
 }
+
+const turn_key = "turn"
+
+// The painter who was last chosen in any tab, who may have been removed since.
+pub fn read_turn() -> Id? { owner(try Storage.get(:local, turn_key)) }
+
+// If this can't be stored, the next tab to open just starts with someone else.
+pub fn write_turn(id: Id) { _ = Storage.set(:local, turn_key, id.key(:name)) }

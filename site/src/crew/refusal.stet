@@ -3,4 +3,6 @@ pub table Refusal | reason: Str {
   blank_name      | "A name needs at least one character that isn't a space."
   long_name       | "A name can have at most 20 characters."
   taken_name      | "Another painter already has that name."
+  full_crew | "A crew can have at most 12 painters. Remove one first."
+  not_stored | "This browser wouldn't save that. It may be out of room."
 }

@@ -45,6 +45,19 @@ pub fn latest(log: [Entry]) -> [Entry] {
   log[max(log.size - log_size, 0)..]
 }
 
+pub data Totals { rounds: Int, matched: Int, at_once: Int, dumped: Int }
+
+// The totals of the rounds that the logbook lists.
+pub fn totals(log: [Entry]) -> Totals {
+  listed = latest(log)
+  Totals {
+    rounds: listed.size,
+    matched: listed.count(entry => entry.is_matched()),
+    at_once: listed.count(entry => entry.is_matched_at_once()),
+    dumped: listed.sum(entry => entry.dumped),
+  }
+}
+
 // The latest rounds, after any older ones that a fault is still judged by. Without those, a long
 // run of rounds that don't test for a habit would end it.
 pub fn trimmed(log: [Entry]) -> List<Entry> {

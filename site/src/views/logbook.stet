@@ -53,6 +53,7 @@ pub view Logbook(owner: Painter, on.start_over) {
   }
 
   log = history.latest(owner.save.progress.log)
+  totals = history.totals(log)
 
   <div class="screen">
     <header class="row">
@@ -65,13 +66,9 @@ pub view Logbook(owner: Painter, on.start_over) {
       </button>
     </header>
     <dl class="stats">
-      <div>
-        <dt>"Patches matched"</dt><dd>"{log.count(entry => entry.is_matched())} of {log.size}"</dd>
-      </div>
-      <div>
-        <dt>"At the first call"</dt><dd>"{log.count(entry => entry.is_matched_at_once())}"</dd>
-      </div>
-      <div><dt>"Scoops dumped"</dt><dd>"{log.sum(entry => entry.dumped)}"</dd></div>
+      <div><dt>"Patches matched"</dt><dd>"{totals.matched} of {totals.rounds}"</dd></div>
+      <div><dt>"At the first call"</dt><dd>"{totals.at_once}"</dd></div>
+      <div><dt>"Scoops dumped"</dt><dd>"{totals.dumped}"</dd></div>
     </dl>
     <div class="sheet"><Lines log={log}/></div>
     <dialog.ConfirmDialog/>

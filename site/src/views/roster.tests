@@ -1,0 +1,95 @@
+import test_tabs { css, open_tab }
+import ../steps { add_painter, ana_and_ben, botch, call, crew_of, scoop, switch_to, text_of }
+
+with test_tabs
+
+test "a new browser has one painter, with nothing done yet" {
+  expect crew_of(open_tab("/")) == ["Painter 1 | No habit | 0 of 0 | 0 | 0"]
+}
+
+test "each painter is listed with their own habits and totals" {
+  tab = ana_and_ben()
+  expect crew_of(tab)
+    == ["Painter 1 | Overdoing the blue | 0 of 2 | 0 | 0", "Ben | No habit | 2 of 2 | 1 | 2"]
+  expect text_of(tab, "tr:has(.badge.primary) .name") == "Ben"
+}
+
+test "a painter comes back to their bucket, and starting over erases nobody else" {
+  tab = ana_and_ben()
+  switch_to(tab, "Painter 1")
+  for _ in 0..2 {
+    expect text_of(tab, ".turn") == "Painter 1's turn" and tab.is_visible("Rescue the tree")
+    expect text_of(tab, ".can .count") == "2 | 4 | 2"
+    tab.reload()
+  }
+
+  for label in ["Logbook", "Start over"] { tab.click(label) }
+  expect tab.has_text(css("dialog"), "Start Painter 1 over?")
+  tab.click("Erase it all")
+  expect tab.is_visible("Match the sun") and tab.is_visible("0 of 24 scoops")
+  expect crew_of(tab)
+    == ["Painter 1 | No habit | 0 of 0 | 0 | 0", "Ben | No habit | 2 of 2 | 1 | 2"]
+}
+
+test "a switch leaves no hint or gray card, even between two buckets that are alike" {
+  tab = open_tab("/")
+  call(tab, "y")
+  add_painter(tab, "Ben")
+  call(tab, "y")
+  for name in ["Painter 1", "Ben"] {
+    for label in ["Hint", "Gray card"] { tab.click(label) }
+    expect tab.count(css(".hint, .gray-card")) == 2
+    switch_to(tab, name)
+    expect tab.count(css(".hint, .gray-card")) == 0 and tab.is_visible("1 of 24 scoops")
+  }
+}
+
+test "a name that's refused gets its reason, and adds nobody" {
+  (name, reason) = each(
+    (" ben ", "Another painter already has that name."),
+    ("   ", "A name needs at least one character that isn't a space."),
+    ("abcdefghijklmnopqrstu", "A name can have at most 20 characters."),
+  )
+
+  tab = open_tab("/")
+  add_painter(tab, "Ben")
+  keys = tab.stored_keys(:local)
+  add_painter(tab, name)
+  expect text_of(tab, ".refusal") == reason and tab.stored_keys(:local) == keys
+  expect text_of(tab, ".name") == "Painter 1 | Ben" and text_of(tab, ".turn") == "Ben's turn"
+}
+
+test "typing a name scoops nothing and calls nothing, and the keys work again afterward" {
+  tab = open_tab("/")
+  scoop(tab, "y")
+  before = tab.stored(:local, "progress")
+  tab.click("Crew")
+  tab.type("New painter's name", "Kimberly W")
+  tab.press("enter")
+  expect text_of(tab, ".turn") == "Kimberly W's turn" and tab.is_visible("0 of 24 scoops")
+  tab.press("y")
+  expect tab.is_visible("1 of 24 scoops") and tab.stored(:local, "progress") == before
+}
+
+test "twelve painters stay in the order that they were added, and a thirteenth is refused" {
+  tab = open_tab("/")
+  for letter in "KJIHGFEDCBAZ".chars { add_painter(tab, "{letter}") }
+  expect text_of(tab, ".refusal") == "A crew can have at most 12 painters. Remove one first."
+  tab.reload()
+  tab.click("Crew")
+  expect tab.texts(css(".name")).join("") == "Painter 1KJIHGFEDCBA"
+}
+
+test "when nothing more can be saved, painters keep their moves, and nobody is added" {
+  tab = open_tab("/")
+  add_painter(tab, "Ben")
+  tab.set_storage_full(true)
+  botch(tab, "y")
+  switch_to(tab, "Painter 1")
+  scoop(tab, "rr")
+  add_painter(tab, "Cy")
+  expect text_of(tab, ".refusal") == "This browser wouldn't save that. It may be out of room."
+  expect text_of(tab, ".name") == "Painter 1 | Ben"
+  switch_to(tab, "Ben")
+  expect tab.is_visible("Match the whale") and tab.is_visible("0 of 24 scoops")
+}
