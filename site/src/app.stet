@@ -11,8 +11,9 @@ import ./views/logbook { Logbook }
 import ./views/mixing { Mixing }
 import ./views/roster { Roster }
 
-// Nothing starts a painter over unless they've said yes to a dialog first.
+// Nothing starts a painter over, or removes one, unless someone has said yes to a dialog first.
 claim before painter.start_over(_) { dialog.confirm returned true }
+claim before painter.remove(_) { dialog.confirm returned true }
 
 table Screen | label: Str {
   wall       | "Wall"
@@ -25,8 +26,12 @@ view Page() {
   var screen = Screen.wall
   var listener = shortcuts.Listener()
 
+  // The other screens are a painter's own, so they wait until someone is chosen.
+  live shown = if painter.current is none { Screen.crew } else { @screen }
+  live closed = Screen.all.filter(it => it != :crew and painter.current is none).map(it => Int(it))
+
   fn press(event: KeyEvent) {
-    if @screen != :wall or event.repeat { return }
+    if @shown != :wall or event.repeat { return }
     if @listener.press(event, keys.commands()) is some(move) { painter.play(move) }
   }
 
@@ -57,7 +62,8 @@ view Page() {
         id="screens"
         aria-label="Screens"
         items={Screen.all}
-        selected={@screen}
+        selected={@shown}
+        disabled={@closed}
         on.select={@screen = value}
       >
         view label(tab) { {tab.label} }
@@ -73,6 +79,7 @@ view Page() {
         }
       </tabs.Panel>
     </main>
+    <dialog.ConfirmDialog/>
     <toasts.ToastList/>
     <tooltips.Tooltips/>
   </div>

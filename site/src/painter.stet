@@ -77,6 +77,24 @@ pub fn add(typed: Str) fails Refusal {
   _ = choose(id)
 }
 
+pub fn rename(id: Id, typed: Str) fails Refusal {
+  catch_up()
+  name = @everyone.new_name(id, typed)
+  if not (save_stand_ins() and device.write_name(id, name)) { fail Refusal.not_stored }
+  catch_up()
+}
+
+pub fn remove(id: Id) fails Refusal {
+  catch_up()
+  if @everyone.find(id) is none { return }
+  if not @everyone.can_lose_one() { fail Refusal.only_painter }
+
+  // A browser that's full has to be able to lose a painter.
+  _ = save_stand_ins()
+  device.erase(id)
+  catch_up()
+}
+
 // A stand-in name depends on the others' names, so it's saved before those change. That also keeps
 // a first painter who has nothing else saved. Returns false if the browser wouldn't store one.
 fn save_stand_ins() -> Bool {

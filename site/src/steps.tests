@@ -26,6 +26,10 @@ pub fn saved_text(tab: BrowserTab) -> Text {
   tab.stored(:local, "progress") else panic("nothing was saved")
 }
 
+pub fn all_stored(tab: BrowserTab) -> Map<Text, Text?> {
+  Map.of(tab.stored_keys(:local), key => (copy key, tab.stored(:local, key)))
+}
+
 // The page keeps its answer a secret, so this reads it from the save.
 pub fn call_our_answer(tab: BrowserTab) {
   progress = json.try_decode<Progress>(saved_text(tab)) else panic("the save is damaged")
@@ -66,6 +70,19 @@ pub fn switch_to(tab: BrowserTab, name: Str) {
   tab.click("Switch to {name}")
 }
 
+pub fn rename(tab: BrowserTab, name: Str, new_name: Str) {
+  tab.click("Crew")
+  tab.click("Rename {name}")
+  tab.type("Name", new_name)
+  tab.click("Save name")
+}
+
+pub fn remove(tab: BrowserTab, name: Str) {
+  tab.click("Crew")
+  tab.click("Remove {name}")
+  tab.click(css("dialog button", text: "Remove"))
+}
+
 // Each painter's name, habits and totals, as the Crew screen lists them.
 pub fn crew_of(tab: BrowserTab) -> List<Text> {
   tab.click("Crew")
@@ -76,6 +93,8 @@ pub fn crew_of(tab: BrowserTab) -> List<Text> {
 // matched his second patch.
 pub fn ana_and_ben() -> BrowserTab {
   tab = open_tab("/")
+  rename(tab, "Painter 1", "Ana")
+  tab.click("Wall")
   call(tab, "bb")
   tab.click("Leave the seam")
   expect text_of(tab, ".comparison") == "We did without blue."

@@ -78,3 +78,11 @@ pub fn Crew.admit(self, typed: Str, token: Int) -> (Id, Text) fails Refusal {
   name = names.checked(typed, @painters.map(painter => painter.name))
   (Id { place: @painters[@painters.size - 1].id.place + 1, token }, name)
 }
+
+// What that painter is to be called. Their own name isn't in the way.
+pub fn Crew.new_name(self, own: Id, typed: Str) -> Text fails Refusal {
+  if @find(own) is none { fail Refusal.gone }
+  names.checked(typed, @painters.filter(painter => painter.id != own).map(painter => painter.name))
+}
+
+pub fn Crew.can_lose_one(self) -> Bool { @painters.size > 1 }

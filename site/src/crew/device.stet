@@ -35,6 +35,12 @@ pub fn write_name(id: Id, name: Str) -> Bool {
   Storage.set(:local, id.key(:name), name_text(id, name))
 }
 
+// The name goes last, so that another tab never finds progress that has lost its name.
+pub fn erase(id: Id) {
+  key = id.key(:progress)
+  for erased in ["{key}.unread", "{key}.replaced", key, id.key(:name)] { _ = Storage.set(:local, erased, none) }
+}
+
 const turn_key = "turn"
 
 // The painter who was last chosen in any tab, who may have been removed since.

@@ -4,5 +4,7 @@ pub table Refusal | reason: Str {
   long_name       | "A name can have at most 20 characters."
   taken_name      | "Another painter already has that name."
   full_crew | "A crew can have at most 12 painters. Remove one first."
+  only_painter | "The only painter can't be removed."
+  gone | "That painter has been removed."
   not_stored | "This browser wouldn't save that. It may be out of room."
 }

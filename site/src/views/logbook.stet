@@ -71,7 +71,6 @@ pub view Logbook(owner: Painter, on.start_over) {
       <div><dt>"Scoops dumped"</dt><dd>"{totals.dumped}"</dd></div>
     </dl>
     <div class="sheet"><Lines log={log}/></div>
-    <dialog.ConfirmDialog/>
   </div>
 }
 

@@ -1,13 +1,15 @@
 // The Crew screen, which lists the painters and is where they come, go and take turns.
 import fields
 import extra/data_table { column }
+import widgets/dialog
+import widgets/toasts
 import ../crew/crew { Painter, largest_crew }
 import ../crew/refusal { Refusal }
 import ../drill/fault { Fault }
 import ../drill/habits
 import ../drill/history
 import ../painter
-import ./name_form { NameForm }
+import ./name_form { NameDialog, NameForm }
 import ./warning { warning }
 import ./words { fault_name }
 
@@ -38,7 +40,7 @@ pub view Roster(on.choose) {
     for member in painter.everyone.painters {
       if warning(member) is some(text) { <p class="alert warning">{text}</p> }
     }
-    <div class="sheet"><Members on.choose={on.choose()}/></div>
+    <div class="sheet" tabindex="-1"><Members on.choose={on.choose()}/></div>
     <section class="sheet">
       <NameForm
         label="New painter's name"
@@ -100,6 +102,20 @@ view Members(on.choose) {
 }
 
 view Actions(member: Painter, on.choose) {
+  var is_renaming = false
+
+  fn ask_to_remove() {
+    detail = "This erases {member.name}'s wall, habits and logbook from this device."
+    if await dialog.confirm(
+      "Remove {member.name}?",
+      detail: detail,
+      accept: "Remove",
+      is_destructive: true,
+    ) {
+      painter.remove(member.id) catch why { toasts.show(why.reason, kind: :error) }
+    }
+  }
+
   <div class="actions">
     <button
       class="small"
@@ -108,5 +124,41 @@ view Actions(member: Painter, on.choose) {
     >
       "Switch to"
     </button>
+    <button class="ghost small" aria-label="Rename {member.name}" on.click={@is_renaming = true}>
+      "Rename"
+    </button>
+    <button
+      class="ghost small"
+      aria-label="Remove {member.name}"
+      disabled={not painter.everyone.can_lose_one()}
+      on.click={await ask_to_remove()}
+    >
+      "Remove"
+    </button>
   </div>
+  if @is_renaming {
+    <Renaming key={member.id} member={member} on.close={@is_renaming = false}/>
+  }
+}
+
+view Renaming(member: Painter, on.close) {
+  var refusal: Refusal? = none
+
+  fn rename(name: Str) {
+    painter.rename(member.id, name) catch why {
+      @refusal = why
+      return
+    }
+
+    on.close()
+  }
+
+  <NameDialog
+    title="Rename {member.name}"
+    accept="Save name"
+    refusal={@refusal}
+    first={member.name}
+    on.name={rename(value)}
+    on.close={on.close()}
+  />
 }

@@ -1,5 +1,8 @@
 import test_tabs { css, open_tab }
-import ../steps { add_painter, ana_and_ben, botch, call, crew_of, scoop, switch_to, text_of }
+import ../steps {
+  add_painter, all_stored, ana_and_ben, botch, call, crew_of, remove, rename, scoop, switch_to,
+  text_of,
+}
 
 with test_tabs
 
@@ -10,25 +13,24 @@ test "a new browser has one painter, with nothing done yet" {
 test "each painter is listed with their own habits and totals" {
   tab = ana_and_ben()
   expect crew_of(tab)
-    == ["Painter 1 | Overdoing the blue | 0 of 2 | 0 | 0", "Ben | No habit | 2 of 2 | 1 | 2"]
+    == ["Ana | Overdoing the blue | 0 of 2 | 0 | 0", "Ben | No habit | 2 of 2 | 1 | 2"]
   expect text_of(tab, "tr:has(.badge.primary) .name") == "Ben"
 }
 
 test "a painter comes back to their bucket, and starting over erases nobody else" {
   tab = ana_and_ben()
-  switch_to(tab, "Painter 1")
+  switch_to(tab, "Ana")
   for _ in 0..2 {
-    expect text_of(tab, ".turn") == "Painter 1's turn" and tab.is_visible("Rescue the tree")
+    expect text_of(tab, ".turn") == "Ana's turn" and tab.is_visible("Rescue the tree")
     expect text_of(tab, ".can .count") == "2 | 4 | 2"
     tab.reload()
   }
 
   for label in ["Logbook", "Start over"] { tab.click(label) }
-  expect tab.has_text(css("dialog"), "Start Painter 1 over?")
+  expect tab.has_text(css("dialog"), "Start Ana over?")
   tab.click("Erase it all")
   expect tab.is_visible("Match the sun") and tab.is_visible("0 of 24 scoops")
-  expect crew_of(tab)
-    == ["Painter 1 | No habit | 0 of 0 | 0 | 0", "Ben | No habit | 2 of 2 | 1 | 2"]
+  expect crew_of(tab) == ["Ana | No habit | 0 of 0 | 0 | 0", "Ben | No habit | 2 of 2 | 1 | 2"]
 }
 
 test "a switch leaves no hint or gray card, even between two buckets that are alike" {
@@ -44,19 +46,20 @@ test "a switch leaves no hint or gray card, even between two buckets that are al
   }
 }
 
-test "a name that's refused gets its reason, and adds nobody" {
+test "a name that's refused gets its reason, and adds or renames nobody" {
   (name, reason) = each(
-    (" ben ", "Another painter already has that name."),
+    (" ana ", "Another painter already has that name."),
     ("   ", "A name needs at least one character that isn't a space."),
     ("abcdefghijklmnopqrstu", "A name can have at most 20 characters."),
   )
 
   tab = open_tab("/")
+  rename(tab, "Painter 1", "Ana")
   add_painter(tab, "Ben")
-  keys = tab.stored_keys(:local)
-  add_painter(tab, name)
-  expect text_of(tab, ".refusal") == reason and tab.stored_keys(:local) == keys
-  expect text_of(tab, ".name") == "Painter 1 | Ben" and text_of(tab, ".turn") == "Ben's turn"
+  before = all_stored(tab)
+  if each(false, true) { add_painter(tab, name) } else { rename(tab, "Ben", name) }
+  expect text_of(tab, ".refusal") == reason and all_stored(tab) == before
+  expect text_of(tab, ".name") == "Ana | Ben" and text_of(tab, ".turn") == "Ben's turn"
 }
 
 test "typing a name scoops nothing and calls nothing, and the keys work again afterward" {
@@ -92,4 +95,43 @@ test "when nothing more can be saved, painters keep their moves, and nobody is a
   expect text_of(tab, ".name") == "Painter 1 | Ben"
   switch_to(tab, "Ben")
   expect tab.is_visible("Match the whale") and tab.is_visible("0 of 24 scoops")
+}
+
+test "a painter can change their own capitals, but not take another's name" {
+  tab = ana_and_ben()
+  rename(tab, "Ben", "ANA")
+  expect text_of(tab, ".refusal") == "Another painter already has that name."
+  tab.click("Cancel")
+  rename(tab, "Ana", " ANA ")
+  expect tab.count(css("dialog")) == 0 and text_of(tab, ".turn") == "Ben's turn"
+  tab.reload()
+  expect crew_of(tab)
+    == ["ANA | Overdoing the blue | 0 of 2 | 0 | 0", "Ben | No habit | 2 of 2 | 1 | 2"]
+}
+
+test "a painter is removed only after a yes, and leaves nothing behind" {
+  tab = open_tab("/")
+  tab.store(:local, "progress", "damaged")
+  scoop(tab, "y")
+  add_painter(tab, "Ben")
+  before = all_stored(tab)
+  for label in ["Crew", "Remove Painter 1"] { tab.click(label) }
+  expect tab.has_text(css("dialog"), "Remove Painter 1?")
+  tab.click("Cancel")
+  expect all_stored(tab) == before and before.has("progress.unread")
+
+  remove(tab, "Painter 1")
+  expect text_of(tab, ".name") == "Ben" and text_of(tab, ".turn") == "Ben's turn"
+  expect tab.is_disabled("Remove Ben") and tab.stored_keys(:local).size == 2
+}
+
+test "after a tab's own painter is removed, it's nobody's turn until someone is chosen" {
+  tab = open_tab("/")
+  add_painter(tab, "Ben")
+  remove(tab, "Ben")
+  expect text_of(tab, ".turn") == "Nobody's turn"
+  for label in ["Wall", "Habits", "Logbook"] { expect tab.is_disabled(label) }
+
+  if each(false, true) { tab.reload() } else { switch_to(tab, "Painter 1") }
+  expect text_of(tab, ".turn") == "Painter 1's turn" and tab.is_visible("Match the sun")
 }
