@@ -22,6 +22,8 @@ const finished_wall: Str = embed "old_saves/finished_wall.json"
 // The same page dealt this rescue and wrote this save, which was set up to be in the middle of it.
 const blue_added_to_blue: Str = embed "old_saves/blue_added_to_blue.json"
 
+pub const fixed_saves = [blue_rescue, seam_left, new_shades, finished_wall, blue_added_to_blue]
+
 fn open_save(save: Str) -> BrowserTab {
   tab = open_tab("/")
   tab.store(:local, "progress", save)

@@ -2,6 +2,7 @@
 // once. The views read it, and change it only by the functions here.
 import storage
 import widgets/toasts
+import ./crew/backup { Backup }
 import ./crew/crew { Crew, Painter }
 import ./crew/device
 import ./crew/id { Id }
@@ -70,10 +71,10 @@ pub fn choose(id: Id) -> Bool {
   true
 }
 
-pub fn add(typed: Str) fails Refusal {
+pub fn add(typed: Str, progress: Progress) fails Refusal {
   catch_up()
   (id, name) = @everyone.admit(typed, Random.below(1 << 50))
-  if not (save_stand_ins() and device.write_name(id, name)) { fail Refusal.not_stored }
+  if not (save_stand_ins() and device.create(id, name, progress)) { fail Refusal.not_stored }
   _ = choose(id)
 }
 
@@ -93,6 +94,13 @@ pub fn remove(id: Id) fails Refusal {
   _ = save_stand_ins()
   device.erase(id)
   catch_up()
+}
+
+pub fn save_to_file(id: Id) {
+  catch_up()
+  painter = @everyone.find(id) else return
+  text = Backup { name: painter.name, progress: painter.save.progress }.text()
+  Files.download(Files.from_bytes("{painter.name}.json", "application/json", text))
 }
 
 // A stand-in name depends on the others' names, so it's saved before those change. That also keeps

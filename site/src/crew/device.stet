@@ -35,6 +35,13 @@ pub fn write_name(id: Id, name: Str) -> Bool {
   Storage.set(:local, id.key(:name), name_text(id, name))
 }
 
+// Stores a new painter whole or not at all, and returns false if the browser wouldn't.
+pub fn create(id: Id, name: Str, progress: Progress) -> Bool {
+  is_stored = write_name(id, name) and not write_progress(id, Save(), progress).is_unsaved
+  if not is_stored { erase(id) }
+  is_stored
+}
+
 // The name goes last, so that another tab never finds progress that has lost its name.
 pub fn erase(id: Id) {
   key = id.key(:progress)

@@ -6,5 +6,6 @@ pub table Refusal | reason: Str {
   full_crew | "A crew can have at most 12 painters. Remove one first."
   only_painter | "The only painter can't be removed."
   gone | "That painter has been removed."
+  bad_file | "That isn't a painter's file, or it has been damaged."
   not_stored | "This browser wouldn't save that. It may be out of room."
 }

@@ -14,8 +14,12 @@ pub view NameForm(label: Str, accept: Str, refusal: Refusal?, on.name: Text, chi
       <button class="primary">{accept}</button>
       children()
     </div>
-    if refusal is some(why) { <p class="refusal danger" role="alert">{why.reason}</p> }
+    <Reason refusal={refusal}/>
   </form>
+}
+
+pub view Reason(refusal: Refusal?) {
+  if refusal is some(why) { <p class="refusal danger" role="alert">{why.reason}</p> }
 }
 
 pub view NameDialog(title: Str, accept: Str, refusal: Refusal?, first: Str, on.name: Text, on.close) {

@@ -8,7 +8,9 @@ import ../crew/refusal { Refusal }
 import ../drill/fault { Fault }
 import ../drill/habits
 import ../drill/history
+import ../drill/progress { Progress }
 import ../painter
+import ./file_loader { FileLoader }
 import ./name_form { NameDialog, NameForm }
 import ./warning { warning }
 import ./words { fault_name }
@@ -18,7 +20,7 @@ pub view Roster(on.choose) {
   var refusal: Refusal? = none
 
   fn add(name: Str) {
-    painter.add(name) catch why {
+    painter.add(name, Progress()) catch why {
       @refusal = why
       return
     }
@@ -48,6 +50,7 @@ pub view Roster(on.choose) {
         refusal={@refusal}
         on.name={add(value)}
       />
+      <FileLoader on.add={on.choose()}/>
     </section>
   </div>
 }
@@ -78,7 +81,7 @@ view Members(on.choose) {
     column("matched", "Patches matched", sortable: false, numeric: true),
     column("at_once", "At the first call", sortable: false),
     column("dumped", "Scoops dumped", sortable: false),
-    data_table.actions_column("Actions", width: 260),
+    data_table.actions_column("Actions", width: 380),
   ]
   live table = data_table.table(painter.everyone.painters.map(line_for), line => line.key, @columns)
 
@@ -126,6 +129,9 @@ view Actions(member: Painter, on.choose) {
     </button>
     <button class="ghost small" aria-label="Rename {member.name}" on.click={@is_renaming = true}>
       "Rename"
+    </button>
+    <button class="ghost small" aria-label="Save {member.name} to a file" on.click={painter.save_to_file(member.id)}>
+      "Save to file"
     </button>
     <button
       class="ghost small"
