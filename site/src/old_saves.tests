@@ -11,7 +11,7 @@ import ./drill/wall { Wall }
 import ./murals/mural { all_patches }
 import ./paint/fix { recipes_of }
 import ./paint/recipe { Recipe }
-import ./steps { call, follow_hints, text_of }
+import ./steps { add_painter, call, crew_of, follow_hints, remove, text_of }
 
 // The page wrote these in January 2027.
 const blue_rescue: Str = embed "old_saves/blue_rescue.json"
@@ -22,7 +22,17 @@ const finished_wall: Str = embed "old_saves/finished_wall.json"
 // The same page dealt this rescue and wrote this save, which was set up to be in the middle of it.
 const blue_added_to_blue: Str = embed "old_saves/blue_added_to_blue.json"
 
-pub const fixed_saves = [blue_rescue, seam_left, new_shades, finished_wall, blue_added_to_blue]
+// The last page before crews wrote this, after two matches and one scoop of white.
+const before_crews: Str = embed "old_saves/before_crews.json"
+
+pub const fixed_saves = [
+  blue_rescue,
+  seam_left,
+  new_shades,
+  finished_wall,
+  blue_added_to_blue,
+  before_crews,
+]
 
 fn open_save(save: Str) -> BrowserTab {
   tab = open_tab("/")
@@ -32,8 +42,24 @@ fn open_save(save: Str) -> BrowserTab {
 }
 
 test "an old save is read with nothing lost" {
-  save = each(blue_rescue, seam_left, new_shades, finished_wall, blue_added_to_blue)
+  save = each(fixed_saves)
   expect json.encode(json.decode<Progress>(save)) == save.trim()
+}
+
+test "an old save is Painter 1's, and opens with no warning" with test_tabs {
+  tab = open_save(each(fixed_saves))
+  expect text_of(tab, ".turn") == "Painter 1's turn" and crew_of(tab).size == 1
+  expect tab.count(css(".toast, .alert")) == 0
+}
+
+test "an old save doesn't come back once its painter is removed" with test_tabs {
+  tab = open_save(before_crews)
+  expect tab.is_visible("Match the tree") and text_of(tab, `[aria-label="Add white"] .count`) == "1"
+  expect crew_of(tab) == ["Painter 1 | No habit | 2 of 2 | 2 | 0"]
+  add_painter(tab, "Ben")
+  remove(tab, "Painter 1")
+  tab.reload()
+  expect crew_of(tab) == ["Ben | No habit | 0 of 0 | 0 | 0"]
 }
 
 test "an old save keeps its habits and its logbook, and its rescue can be finished" with test_tabs {
@@ -75,7 +101,7 @@ test "an old save keeps a rescue that would no longer be dealt" with test_tabs {
   expect text_of(tab, ".amounts") == "1 white, 3 yellow, 3 blue | 8 white, 5 blue | 8 white, 5 blue"
 }
 
-// Those saves are on five patches out of 180. The rest of these tests cover what any other save is
+// Those saves are on six patches out of 180. The rest of these tests cover what any other save is
 // checked against as it loads: its patch, the colors of its buckets, and its rescue's fault.
 
 fn targets_of(mural: Int) -> List<Target> {

@@ -1,7 +1,9 @@
 import json
 import random
 import test_tabs { BrowserTab, css, open_tab, wait }
-import ./steps { botch, call, saved_text, scoop, text_of }
+import ./steps {
+  add_painter, all_stored, ana_and_ben, botch, call, crew_of, saved_text, scoop, switch_to, text_of,
+}
 
 with test_tabs
 
@@ -241,4 +243,89 @@ test "rounds whose numbers don't rise are numbered afresh, and the next one ends
   expect tab.is_visible("It's a match!")
   tab.click("Logbook")
   expect logbook_rounds(tab) == "Tree | 3 | Whale | 2 | Sun | 1"
+}
+
+test "damage to Ana's logbook costs Ben nothing, and she's warned by name" {
+  tab = ana_and_ben()
+  bens_screen = tab.screen()
+  _ = damage(tab, `"sun"`, `"nonsense"`)
+  tab.click("Crew")
+  tab.reload()
+  expect tab.screen() == bens_screen
+
+  news = "Some of Ana's saved progress couldn't be read. Part of the logbook was lost. "
+    + "Their next move will replace that save."
+  expect crew_of(tab) == ["Ana | No habit | 0 of 1 | 0 | 0", "Ben | No habit | 2 of 2 | 1 | 2"]
+  expect text_of(tab, ".alert") == news
+
+  switch_to(tab, "Ana")
+  expect warnings(tab) == [news] and tab.is_visible("The Harbor · 2 of 6 patches painted")
+  expect tab.is_visible("Rescue the tree") and text_of(tab, ".can .count") == "2 | 4 | 2"
+  tab.click("Logbook")
+  expect logbook_rounds(tab) == "Whale | 2"
+}
+
+test "a painter whose text is cut off starts afresh alone, and only their own move replaces it" {
+  tab = ana_and_ben()
+  bens_screen = tab.screen()
+  cut_off = saved_text(tab)[..saved_text(tab).size / 2]
+  tab.store(:local, "progress", cut_off)
+  tab.reload()
+  expect tab.screen() == bens_screen
+  tab.click("Carry on")
+  expect crew_of(tab) == ["Ana | No habit | 0 of 0 | 0 | 0", "Ben | No habit | 2 of 2 | 1 | 2"]
+  expect saved_text(tab) == cut_off
+
+  switch_to(tab, "Ana")
+  expect warnings(tab)[0].starts_with("Ana's saved progress couldn't be read")
+  scoop(tab, "y")
+  expect tab.stored(:local, "progress.unread") == cut_off
+}
+
+test "whichever text is damaged or missing, Ben has all that he had unless it's his" {
+  tab = ana_and_ben()
+  for key, text in all_stored(tab) {
+    if key.contains("/") { continue }
+    for damaged in [none, some(""), some("[]"), text?.replace("Ana", "Ben")] {
+      tab.store(:local, key, damaged)
+      tab.reload()
+      expect crew_of(tab).last() == "Ben | No habit | 2 of 2 | 1 | 2"
+    }
+
+    tab.store(:local, key, text)
+  }
+}
+
+test "a painter whose name is lost or taken keeps their progress, and is told their new name" {
+  tab = ana_and_ben()
+  label = tab.stored(:local, "name") else panic("Ana has no name")
+  tab.store(:local, "name", each(label[..8], label.replace("Ana", "ben")[..]))
+  tab.reload()
+  expect crew_of(tab)
+    == ["Painter 1 | Overdoing the blue | 0 of 2 | 0 | 0", "Ben | No habit | 2 of 2 | 1 | 2"]
+
+  switch_to(tab, "Painter 1")
+  expect warnings(tab)
+    == ["A saved name couldn't be read or was taken, so that painter is now Painter 1."]
+  scoop(tab, "w")
+  tab.reload()
+  expect not is_warned(tab) and text_of(tab, ".turn") == "Painter 1's turn"
+}
+
+test "a stand-in name stays when the others' names change" {
+  tab = open_tab("/")
+  add_painter(tab, "Ben")
+  for key in tab.stored_keys(:local) {
+    if key.starts_with("name/") { tab.store(:local, key, none) }
+  }
+
+  expect text_of(tab, ".turn") == "Painter 2's turn" and is_warned(tab)
+  if each(false, true) {
+    steps.rename(tab, "Painter 1", "Ana")
+  } else {
+    steps.remove(tab, "Painter 1")
+  }
+
+  tab.reload()
+  expect text_of(tab, ".turn") == "Painter 2's turn"
 }

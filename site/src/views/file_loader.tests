@@ -48,7 +48,7 @@ test "a file adds its painter to another browser, and never replaces one" {
 }
 
 test "a file gives back exactly the progress that was saved" {
-  sample = fixed_saves[each(0..5)]
+  sample = each(fixed_saves)
   tab = open_tab("/")
   tab.store(:local, "progress", sample)
   rename(tab, "Painter 1", "Zoë 🎨")
