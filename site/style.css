@@ -27,7 +27,14 @@ html, body { background: var(--muted); }
 .masthead [role=tablist] { border: 0; box-shadow: none; }
 [role=tabpanel] { padding: 0; }
 
-.masthead hgroup { display: flex; flex-flow: row wrap; align-items: center; gap: 0 1.5rem; min-width: 0; }
+.masthead hgroup {
+  flex: 1 1 15rem;
+  display: flex;
+  flex-flow: row wrap;
+  align-items: center;
+  gap: 0 1.5rem;
+}
+
 .masthead .turn { margin: 0; overflow-wrap: anywhere; }
 .turn b { color: var(--foreground); }
 
@@ -60,6 +67,9 @@ html, body { background: var(--muted); }
 .sheet tr { --row-background: var(--card); }
 .sheet td { white-space: normal; }
 
+/* A name may be one long word. */
+dialog, .toast { overflow-wrap: anywhere; }
+
 h1, h2, h3 { margin: 0; }
 h2 { font-family: var(--font-heading); font-size: 1.5rem; }
 
@@ -67,4 +77,6 @@ h2 { font-family: var(--font-heading); font-size: 1.5rem; }
   .page { padding-inline: 0.75rem; }
   .masthead { margin-bottom: 0.5rem; }
   .masthead h1 { font-size: 1.1rem; }
+  .masthead hgroup { column-gap: 0.75rem; }
+  .masthead .turn { font-size: 0.85rem; line-height: 1.2; }
 }

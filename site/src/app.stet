@@ -19,7 +19,7 @@ table Screen | label: Str {
   wall       | "Wall"
   habits     | "Habits"
   logbook    | "Logbook"
-  crew | "Crew"
+  crew       | "Crew"
 }
 
 view Page() {
@@ -73,9 +73,20 @@ view Page() {
       <tabs.Panel id="screens">
         match (@screen, painter.current) {
           (:crew, _) | (_, none) => <Roster on.choose={go_to_wall()}/>
-          (:wall, some(current)) => <Mixing key={current.id} progress={current.save.progress} on.carry_on={begin_round(:next)}/>
-          (:habits, some(current)) => <HabitCards progress={current.save.progress} on.practice={begin_round(:practice(value))}/>
-          (:logbook, some(current)) => <Logbook key={current.id} owner={current} on.start_over={go_to_wall()}/>
+          (:wall, some(current)) => <Mixing
+            key={current.id}
+            progress={current.save.progress}
+            on.carry_on={begin_round(:next)}
+          />
+          (:habits, some(current)) => <HabitCards
+            progress={current.save.progress}
+            on.practice={begin_round(:practice(value))}
+          />
+          (:logbook, some(current)) => <Logbook
+            key={current.id}
+            owner={current}
+            on.start_over={go_to_wall()}
+          />
         }
       </tabs.Panel>
     </main>

@@ -1,5 +1,5 @@
 import test_tabs { BrowserTab, css, open_tab }
-import ./steps { botch, call, fill_of, scoop, text_of }
+import ./steps { add_painter, botch, call, fill_of, scoop, text_of }
 
 with test_tabs
 
@@ -84,6 +84,27 @@ test "every screen fits a small phone, and a rescue starts with the wall in view
 
   tab.click("Rescue a fooled painter's bucket")
   expect tab.bounding_box(css(".picture")).y >= 0.0
+}
+
+test "the widest name and a painter's buttons fit any window" {
+  set_time_limit(120s)
+  (width, height) = each((320, 568), (568, 320), (770, 1024))
+  tab = open_tab("/")
+  tab.resize(width, height)
+  add_painter(tab, "W".repeat(20))
+  for _ in 0..2 { botch(tab, "bb") }
+  for part in [".turn", ".picture", ".bucket"] { expect is_in_view(tab, part, height) }
+  for label in ["Habits", "Logbook", "Crew"] {
+    tab.click(label)
+    expect is_in_view(tab, ".turn", height) and not tab.overflows_horizontally(css("html"))
+  }
+
+  for box in tab.bounding_boxes(css("td button, td .badge")) {
+    expect box.x + box.width <= F64(width) - 30.0
+  }
+
+  tab.click("Remove {"W".repeat(20)}")
+  expect not tab.overflows_horizontally(css("dialog"))
 }
 
 fn is_in_view(tab: BrowserTab, selector: Str, window_height: Int) -> Bool {

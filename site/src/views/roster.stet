@@ -81,7 +81,7 @@ view Members(on.choose) {
     column("matched", "Patches matched", sortable: false, numeric: true),
     column("at_once", "At the first call", sortable: false),
     column("dumped", "Scoops dumped", sortable: false),
-    data_table.actions_column("Actions", width: 380),
+    data_table.Column { ..data_table.actions_column("Actions"), width: none },
   ]
   live table = data_table.table(painter.everyone.painters.map(line_for), line => line.key, @columns)
 
