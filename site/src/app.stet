@@ -3,6 +3,7 @@ import widgets/shortcuts
 import widgets/tabs
 import widgets/toasts
 import widgets/tooltips
+import ./crew/device
 import ./drill/progress { Move }
 import ./keys
 import ./painter
@@ -14,6 +15,19 @@ import ./views/roster { Roster }
 // Nothing starts a painter over, or removes one, unless someone has said yes to a dialog first.
 claim before painter.start_over(_) { dialog.confirm returned true }
 claim before painter.remove(_) { dialog.confirm returned true }
+
+// Saved progress is written only by a move, by starting over and by adding a painter. It's erased
+// only by removing one, or by taking back one who couldn't be added.
+claim never uses Storage.set except [
+  device.write_progress,
+  device.write_name,
+  device.write_turn,
+  device.erase,
+]
+
+claim never uses device.write_progress except [painter.play, painter.start_over, device.create]
+claim never uses device.erase except [painter.remove, device.create]
+claim never uses device.create except [painter.add]
 
 table Screen | label: Str {
   wall       | "Wall"

@@ -45,6 +45,8 @@ task warn_of_unsaved_moves {
 }
 
 pub fn play(move: Move) {
+  claim before device.write_progress(id, _, _) { old @turn == id }
+
   catch_up()
   painter = @current else return
   var progress = copy painter.save.progress
@@ -53,6 +55,8 @@ pub fn play(move: Move) {
 }
 
 pub fn start_over(id: Id) {
+  claim before device.write_progress(written, _, _) { written == id }
+
   catch_up()
   if @everyone.find(id) is some(painter) { keep(painter, Progress()) }
 }
@@ -72,6 +76,11 @@ pub fn choose(id: Id) -> Bool {
 }
 
 pub fn add(typed: Str, progress: Progress) fails Refusal {
+  // It writes only under an id that the crew has just given out.
+  claim before device.create(id, _, _) {
+    any Crew.admit returned (admitted, _) { admitted == id }
+  }
+
   catch_up()
   (id, name) = @everyone.admit(typed, Random.below(1 << 50))
   if not (save_stand_ins() and device.create(id, name, progress)) { fail Refusal.not_stored }
@@ -86,6 +95,8 @@ pub fn rename(id: Id, typed: Str) fails Refusal {
 }
 
 pub fn remove(id: Id) fails Refusal {
+  claim before device.erase(erased) { erased == id }
+
   catch_up()
   if @everyone.find(id) is none { return }
   if not @everyone.can_lose_one() { fail Refusal.only_painter }

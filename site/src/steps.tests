@@ -86,7 +86,9 @@ pub fn remove(tab: BrowserTab, name: Str) {
 // Each painter's name, habits and totals, as the Crew screen lists them.
 pub fn crew_of(tab: BrowserTab) -> List<Text> {
   tab.click("Crew")
-  tab.texts(css(".name, tbody tr > :nth-child(n + 2):not(:last-child)")).chunks(5).map(cells => cells.join(" | "))
+  tab.texts(css(".name, tbody tr > :nth-child(n + 2):not(:last-child)"))
+    .chunks(5)
+    .map(cells => cells.join(" | "))
 }
 
 // Ana overdoes the blue, and has put one white in a rescue. It's the turn of Ben, who has just

@@ -16,6 +16,9 @@ pub fn read_all() -> List<Stored> {
 
 // Stores a painter's progress in place of `before`, and returns what the tab then knows.
 pub fn write_progress(id: Id, before: Save, progress: Progress) -> Save {
+  claim before Storage.set(_, written, _) { id.has_key(written) }
+  claim result.progress == progress
+
   key = id.key(:progress)
   if before.text is some(earlier) {
     if before.damage is not none { _ = Storage.set(:local, "{key}.unread", earlier) }
@@ -32,11 +35,15 @@ pub fn write_progress(id: Id, before: Save, progress: Progress) -> Save {
 
 // Returns false if the browser wouldn't store it.
 pub fn write_name(id: Id, name: Str) -> Bool {
+  claim before Storage.set(_, written, _) { written == id.key(:name) }
+
   Storage.set(:local, id.key(:name), name_text(id, name))
 }
 
 // Stores a new painter whole or not at all, and returns false if the browser wouldn't.
 pub fn create(id: Id, name: Str, progress: Progress) -> Bool {
+  claim before Storage.set(_, written, _) { id.has_key(written) }
+
   is_stored = write_name(id, name) and not write_progress(id, Save(), progress).is_unsaved
   if not is_stored { erase(id) }
   is_stored
@@ -44,8 +51,12 @@ pub fn create(id: Id, name: Str, progress: Progress) -> Bool {
 
 // The name goes last, so that another tab never finds progress that has lost its name.
 pub fn erase(id: Id) {
+  claim before Storage.set(_, written, _) { id.has_key(written) }
+
   key = id.key(:progress)
-  for erased in ["{key}.unread", "{key}.replaced", key, id.key(:name)] { _ = Storage.set(:local, erased, none) }
+  for erased in ["{key}.unread", "{key}.replaced", key, id.key(:name)] {
+    _ = Storage.set(:local, erased, none)
+  }
 }
 
 const turn_key = "turn"

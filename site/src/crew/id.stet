@@ -36,3 +36,15 @@ pub fn ids_in(keys: [Text]) -> List<Id> {
 
   if ids.is_empty() { [first_id] } else { ids.sorted() }
 }
+
+// Whether it's one of the keys that a painter's name or progress is kept or set aside under.
+pub spec fn Id.has_key(self, key: Str) -> Bool {
+  key == @key(:name)
+    or key == @key(:progress)
+    or key == "{@key(:progress)}.unread"
+    or key == "{@key(:progress)}.replaced"
+}
+
+pub proof fn no_key_is_shared(own: Id, other: Id, part: Part) {
+  claim if own.has_key(other.key(part)) { own == other }
+}

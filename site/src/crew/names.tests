@@ -16,19 +16,21 @@ test "a name is taken whatever its capitals, but accents count" {
   expect checked("Elodie", others) == "Elodie"
 }
 
-fn sealed(name: Str) -> SavedName? { SavedName { name, is_sealed: true } }
+fn sealed(name: Str) -> SavedName? { SavedName { name: Name(name), is_sealed: true } }
 
-fn changed(name: Str) -> SavedName? { SavedName { name, is_sealed: false } }
+fn changed(name: Str) -> SavedName? { SavedName { name: Name(name), is_sealed: false } }
+
+fn called(saved: [SavedName?]) -> List<Text> { settled(saved).map(name => name.text) }
 
 test "a lost name gets the lowest number that nobody has, even further down the list" {
-  expect settled([none]) == ["Painter 1"]
-  expect settled([none, sealed("painter 1"), none, changed("Painter 3")])
+  expect called([none]) == ["Painter 1"]
+  expect called([none, sealed("painter 1"), none, changed("Painter 3")])
     == ["Painter 2", "painter 1", "Painter 4", "Painter 3"]
 }
 
 test "a name that two have stays with the one who was given it, or else with the first" {
-  expect settled([changed("ben"), sealed("Ben")]) == ["Painter 1", "Ben"]
-  expect settled([sealed("Ben"), changed("ben")]) == ["Ben", "Painter 1"]
-  expect settled([sealed("Ben"), sealed("BEN"), sealed("ben")]) == ["Ben", "Painter 1", "Painter 2"]
-  expect settled([changed("Ben"), changed("BEN")]) == ["Ben", "Painter 1"]
+  expect called([changed("ben"), sealed("Ben")]) == ["Painter 1", "Ben"]
+  expect called([sealed("Ben"), changed("ben")]) == ["Ben", "Painter 1"]
+  expect called([sealed("Ben"), sealed("BEN"), sealed("ben")]) == ["Ben", "Painter 1", "Painter 2"]
+  expect called([changed("Ben"), changed("BEN")]) == ["Ben", "Painter 1"]
 }

@@ -25,6 +25,18 @@ pub fn Save.new() -> Save { Save { progress: Progress() } }
 // The save, now that the browser holds this text. A tab that has had good progress goes on from
 // that, and not from what's left of a damaged text.
 pub fn Save.caught_up(self, stored: Text?) -> Save {
+  claim result.text == stored
+  claim if stored == @text { result == self }
+
+  // A sound text opens whole with no warning, and any other gets one.
+  claim if stored != @text and stored is some(text) {
+    if json.try_decode<Progress>(text) is some(sound) {
+      result.progress == sound and result.damage is none
+    } else {
+      result.damage is not none and (not @is_trusted or result.progress == @progress)
+    }
+  }
+
   if stored == @text { return self }
   text = stored else return Save()
   if json.try_decode<Progress>(text) is some(progress) {

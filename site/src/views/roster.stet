@@ -130,7 +130,11 @@ view Actions(member: Painter, on.choose) {
     <button class="ghost small" aria-label="Rename {member.name}" on.click={@is_renaming = true}>
       "Rename"
     </button>
-    <button class="ghost small" aria-label="Save {member.name} to a file" on.click={painter.save_to_file(member.id)}>
+    <button
+      class="ghost small"
+      aria-label="Save {member.name} to a file"
+      on.click={painter.save_to_file(member.id)}
+    >
       "Save to file"
     </button>
     <button
