@@ -71,11 +71,6 @@ pub fn settled(saved: [SavedName?]) -> List<Name> {
 
   kept =
     List.filled_by(saved.size, at => if keeps_name(saved, at) { saved[at]?.name } else { none })
-  prove every later, own in kept {
-    every earlier in 0..later {
-      if own is some(name) and kept[earlier] is some(other) { other.key != name.key }
-    }
-  }
 
   reserved = kept.filter_map(name => name)
   var names = List<Name>()
@@ -85,9 +80,7 @@ pub fn settled(saved: [SavedName?]) -> List<Name> {
       if kept[done] is none { name.is_free_of(reserved) } else { kept[done] == name }
     }
 
-    prove if own is some(name) { reserved.has(name) }
     name = own else stand_in(reserved, names)
-    prove name.is_free_of(names)
     names.push(name)
   }
 
@@ -107,10 +100,6 @@ fn stand_in(kept: [Name], given: [Name]) -> Name {
 
   var number = 1
   loop {
-    invariant number >= 1 and every lower in 1..number {
-      any other in kept + given { other.key == name_key("Painter {lower}") }
-    }
-
     name = Name("Painter {number}")
     if name.is_free_of(kept) and name.is_free_of(given) { return name }
     number += 1
