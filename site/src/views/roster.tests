@@ -122,7 +122,9 @@ test "a painter is removed only after a yes, and leaves nothing behind" {
 
   remove(tab, "Painter 1")
   expect text_of(tab, ".name") == "Ben" and text_of(tab, ".turn") == "Ben's turn"
-  expect tab.is_disabled("Remove Ben") and tab.stored_keys(:local).size == 2
+  expect tab.is_disabled("Remove Ben")
+  expect tab.stored_keys(:local).map(key => "{key.cut_last('/').0}")
+    == ["name/1", "progress/1", "turn"]
 }
 
 test "after a tab's own painter is removed, it's nobody's turn until someone is chosen" {
