@@ -69,6 +69,7 @@ html, body { background: var(--muted); }
 
 /* A name may be one long word. */
 dialog, .toast { overflow-wrap: anywhere; }
+dialog { text-align: start; }
 
 h1, h2, h3 { margin: 0; }
 h2 { font-family: var(--font-heading); font-size: 1.5rem; }
