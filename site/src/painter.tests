@@ -329,3 +329,28 @@ test "a stand-in name stays when the others' names change" {
   tab.reload()
   expect text_of(tab, ".turn") == "Painter 2's turn"
 }
+
+test "however wild Ana's save is, the page opens for Ben and lists them both" {
+  set_time_limit(120s)
+  tab = ana_and_ben()
+  var texts: List<Text> = [
+    "[".repeat(50_000) + "]".repeat(50_000),
+    sample.replace(`"sun"`, "[".repeat(20_000) + "]".repeat(20_000)),
+    sample.replace(`"sun"`, `"\ud800"`),
+    sample.replace(`"dumped":0`, `"dumped":9223372036854775807`),
+    sample.replace(`"coat":{"white":0,"yellow":5,"red":1`, `"coat":{"white":0,"yellow":0,"red":0`),
+  ]
+  var rng = random.new(2)
+  for _ in 0..30 {
+    at = rng.below(sample.size)
+    texts.push("{sample[..at]}{rng.below(10)}{sample[at + 1..]}")
+  }
+
+  for text in texts {
+    tab.store(:local, "progress", text)
+    tab.reload()
+    expect tab.is_visible("It's a match!") and warnings(tab).is_empty()
+    listed = crew_of(tab)
+    expect listed[0].starts_with("Ana |") and listed[1..] == ["Ben | No habit | 2 of 2 | 1 | 2"]
+  }
+}
