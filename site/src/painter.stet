@@ -46,6 +46,7 @@ task warn_of_unsaved_moves {
 
 pub fn play(move: Move) {
   claim before device.write_progress(id, _, _) { old @turn == id }
+  claim before Crew.set_save(_, id, _) { old @turn == id }
 
   catch_up()
   painter = @current else return
@@ -56,6 +57,7 @@ pub fn play(move: Move) {
 
 pub fn start_over(id: Id) {
   claim before device.write_progress(written, _, _) { written == id }
+  claim before Crew.set_save(_, changed, _) { changed == id }
 
   catch_up()
   if @everyone.find(id) is some(painter) { keep(painter, Progress()) }

@@ -65,4 +65,10 @@ const turn_key = "turn"
 pub fn read_turn() -> Id? { owner(try Storage.get(:local, turn_key)) }
 
 // If this can't be stored, the next tab to open just starts with someone else.
-pub fn write_turn(id: Id) { _ = Storage.set(:local, turn_key, id.key(:name)) }
+pub fn write_turn(id: Id) {
+  claim before Storage.set(_, written, _) {
+    every anyone: Id { not anyone.has_key(written) }
+  }
+
+  _ = Storage.set(:local, turn_key, id.key(:name))
+}
