@@ -4,6 +4,7 @@
 import crc
 import json
 import test_tabs { BrowserTab, css, open_tab }
+import ./crew/backup { Backup }
 import ./drill/fault { Fault }
 import ./drill/progress { Progress }
 import ./drill/target { Target }
@@ -25,6 +26,10 @@ const blue_added_to_blue: Str = embed "old_saves/blue_added_to_blue.json"
 // The last page before crews wrote this, after two matches and one scoop of white.
 const before_crews: Str = embed "old_saves/before_crews.json"
 
+// The last page with one size of bucket wrote this save and this file, after 15 yellow and 3 red.
+pub const before_sizes: Str = embed "old_saves/before_sizes.json"
+pub const before_sizes_file: Str = embed "old_saves/before_sizes_file.json"
+
 pub const fixed_saves = [
   blue_rescue,
   seam_left,
@@ -32,6 +37,7 @@ pub const fixed_saves = [
   finished_wall,
   blue_added_to_blue,
   before_crews,
+  before_sizes,
 ]
 
 fn open_save(save: Str) -> BrowserTab {
@@ -44,6 +50,10 @@ fn open_save(save: Str) -> BrowserTab {
 test "an old save is read with nothing lost" {
   save = each(fixed_saves)
   expect json.encode(json.decode<Progress>(save)) == save.trim()
+}
+
+test "an old file is read with nothing lost" {
+  expect Backup.read(before_sizes_file)?.text() == before_sizes_file.trim()
 }
 
 test "an old save is Painter 1's, and opens with no warning" with test_tabs {
@@ -151,4 +161,21 @@ test "every bucket that could be a rescue has the faults that it was saved with"
   })))
 
   expect sums == [1350294104, 543119067, 3829680118]
+}
+
+// This sum is from the last page with one size of bucket.
+test "a painter who keeps the big bucket is dealt and saves just what they always did" {
+  set_time_limit(120s)
+  var progress = Progress(), saves = List<Text>()
+  for played in 0..200 {
+    // Every other round is a rescue that's asked for, and every fifth is spoiled with black.
+    progress.play(if played % 2 == 0 { :next } else { :practice(Fault.all[played % 3]) })
+    scoops = if played % 5 == 0 { Recipe { black: 24 } } else { progress.round.job.answer }
+    for can in scoops.scoops() { progress.play(:scoop(can)) }
+    progress.play(:call)
+    progress.play(:leave)
+    saves.push(json.encode(progress))
+  }
+
+  expect progress.rounds_played() == 200 and checksum(saves) == 3241752668
 }
