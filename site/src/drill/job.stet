@@ -3,11 +3,12 @@ import json { Json }
 import random
 import ../paint/fix { is_fix, recipes_of }
 import ../paint/pigment { Can }
-import ../paint/recipe { Recipe, capacity, tally }
+import ../paint/recipe { BucketSize, Recipe, capacity, tally }
 import ./fault { Fault }
 import ./target { Target }
 
-// A rescue bucket is from a quarter to half full, and is off by enough points to see plainly.
+// A rescue bucket of either size has from a quarter to half of what the big one holds, and is off
+// by enough points to see plainly.
 const fewest_scoops = capacity / 4
 const most_scoops = capacity / 2
 const smallest_miss = 5.0
@@ -23,9 +24,10 @@ pub type Job {
   pub readonly start: Recipe,
   pub readonly answer: Recipe,
   pub readonly fault: Fault?,
+  pub readonly size: BucketSize = :big,
 }
   // Every job can be done, by adding whole scoops that fit in the bucket.
-  claim is_fix(@answer, @start, @target.color())
+  claim is_fix(@answer, @start, @target.color(), @size)
 
   // A rescue bucket needs rescuing, and has the very fault that it's said to have.
   claim if @fault is some(drilled) {
@@ -34,32 +36,36 @@ pub type Job {
     @start.total() == 0
   }
 
-pub Job is Json
+// A big bucket's size isn't written, so it's saved as it was before there were sizes.
+pub Job is Json { omits_defaults = true }
 
-pub fn Job.fresh(target: Target) -> Job {
-  claim result.target == target and result.fault is none
+pub fn Job.fresh(target: Target, size: BucketSize) -> Job {
+  claim result.target == target and result.fault is none and result.size == size
 
-  Job { target, start: Recipe {}, answer: target.recipe, fault: none }
+  Job { target, start: Recipe {}, answer: target.recipe, fault: none, size }
 }
 
 // A half-finished bucket with this fault, which the seed picks from all that there are. It's none
 // if the target has no such bucket, as a clear yellow has none with black in it.
-pub fn Job.rescue(target: Target, drilled: Fault, seed: Int) -> Job? {
-  claim if result is some(job) { job.target == target and job.fault == some(drilled) }
-  claim (result is not none) == suits(target, drilled)
+pub fn Job.rescue(target: Target, drilled: Fault, size: BucketSize, seed: Int) -> Job? {
+  claim if result is some(job) {
+    job.target == target and job.fault == some(drilled) and job.size == size
+  }
 
-  // The bucket is from a quarter to half full, is plainly off, and leaves two scoops to spare.
+  claim (result is not none) == suits(target, drilled, size)
+
+  // The bucket has 6 to 12 scoops, is plainly off, and leaves two scoops to spare.
   claim if result is some(job) {
     6 <= job.start.total() <= 12
       and 5.0 <= target.miss(job.start).points() <= 14.0
-      and job.start.total() + job.answer.total() <= 22
+      and job.start.total() + job.answer.total() <= if size == :small { 14 } else { 22 }
   }
 
   // The answer never adds the paint that spoiled the bucket, and is the shortest that doesn't.
   // That's no claim of the type's, since older saves have answers that do add it.
   claim if result is some(job) {
-    is_answer(job.answer, job.start, target, drilled) and every other: Recipe {
-      if is_answer(other, job.start, target, drilled) { job.answer.total() <= other.total() }
+    is_answer(job.answer, job.start, target, drilled, size) and every other: Recipe {
+      if is_answer(other, job.start, target, drilled, size) { job.answer.total() <= other.total() }
     }
   }
 
@@ -69,14 +75,14 @@ pub fn Job.rescue(target: Target, drilled: Fault, seed: Int) -> Job? {
   loop {
     invariant every start in untried { is_spoiled(start, target, drilled) }
     invariant every start: Recipe {
-      if is_spoiled(start, target, drilled) and has_answer(start, target, drilled) {
+      if is_spoiled(start, target, drilled) and has_answer(start, target, drilled, size) {
         untried.has(start)
       }
     }
 
     start = try rng.choice(untried)
-    if answer_for(start, target, drilled) is some(answer) {
-      return Job { target, start, answer, fault: drilled }
+    if answer_for(start, target, drilled, size) is some(answer) {
+      return Job { target, start, answer, fault: drilled, size }
     }
 
     untried.retain(other => other != start)
@@ -87,15 +93,15 @@ pub spec fn Job.has_clean_answer(self) -> Bool {
   (@fault != some(:blue) or @answer.blue == 0) and (@fault != some(:black) or @answer.black == 0)
 }
 
-// Whether any bucket would make a rescue from this fault.
-pub spec fn suits(target: Target, drilled: Fault) -> Bool {
+// Whether any bucket of this size would make a rescue from this fault.
+pub spec fn suits(target: Target, drilled: Fault, size: BucketSize) -> Bool {
   any start: Recipe {
-    is_spoiled(start, target, drilled) and has_answer(start, target, drilled)
+    is_spoiled(start, target, drilled) and has_answer(start, target, drilled, size)
   }
 }
 
-spec fn has_answer(start: Recipe, target: Target, drilled: Fault) -> Bool {
-  any more: Recipe { is_answer(more, start, target, drilled) }
+spec fn has_answer(start: Recipe, target: Target, drilled: Fault, size: BucketSize) -> Bool {
+  any more: Recipe { is_answer(more, start, target, drilled, size) }
 }
 
 spec fn is_spoiled(start: Recipe, target: Target, drilled: Fault) -> Bool {
@@ -109,23 +115,29 @@ spec fn is_spoiled(start: Recipe, target: Target, drilled: Fault) -> Bool {
 
 // Whether adding `more` makes a match with two scoops to spare, and adds none of the paint that
 // spoiled the bucket.
-spec fn is_answer(more: Recipe, start: Recipe, target: Target, drilled: Fault) -> Bool {
-  is_fix(more, start, target.color())
-    and start.total() + more.total() <= 22
+spec fn is_answer(
+  more: Recipe,
+  start: Recipe,
+  target: Target,
+  drilled: Fault,
+  size: BucketSize,
+) -> Bool {
+  is_fix(more, start, target.color(), size)
+    and start.total() + more.total() <= (if size == :small { 14 } else { 22 })
     and (drilled != :blue or more.blue == 0)
     and (drilled != :black or more.black == 0)
 }
 
-fn answer_for(start: Recipe, target: Target, drilled: Fault) -> Recipe? {
-  claim if result is some(more) { is_answer(more, start, target, drilled) }
+fn answer_for(start: Recipe, target: Target, drilled: Fault, size: BucketSize) -> Recipe? {
+  claim if result is some(more) { is_answer(more, start, target, drilled, size) }
   claim every other: Recipe {
-    if is_answer(other, start, target, drilled) {
+    if is_answer(other, start, target, drilled, size) {
       result is some(more) and more.total() <= other.total()
     }
   }
 
-  more = try fix.shortest(start, target.color(), without: overdone_paint(drilled))
-  if start.total() + more.total() + spare_scoops <= capacity { more } else { none }
+  more = try fix.shortest(start, target.color(), size, without: overdone_paint(drilled))
+  if start.total() + more.total() + spare_scoops <= size.scoops { more } else { none }
 }
 
 table overdone_paint(fault: Fault) -> Can? {
@@ -136,8 +148,11 @@ table overdone_paint(fault: Fault) -> Can? {
 
 // A search that's quick enough for the build to make on every wall. It tries only the smallest
 // parts of the target's own recipe, scaled up, so it can miss a rescue that Job.rescue would find.
+// A rescue that fits the small bucket fits the big one too.
 pub fn plainly_suits(target: Target, drilled: Fault) -> Bool {
-  claim if result { suits(target, drilled) }
+  claim if result {
+    every either: BucketSize { suits(target, drilled, either) }
+  }
 
   (scoops, size) = (target.recipe.scoops(), capacity - spare_scoops)
   whole = tally(List.filled_by(size, at => scoops[(2 * at + 1) * scoops.size / (2 * size)]))
@@ -145,7 +160,7 @@ pub fn plainly_suits(target: Target, drilled: Fault) -> Bool {
     is_part_of(start, whole)
       and smallest_miss <= start.color().points_from(target.color()) <= largest_miss
       and drilled.shows_in(start, target)
-      and answer_for(start, target, drilled) is not none
+      and answer_for(start, target, drilled, :small) is not none
   })
 }
 

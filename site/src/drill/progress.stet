@@ -29,7 +29,7 @@ pub Progress is Json { is_saved = true }
 
 pub fn Progress.new() -> Progress {
   wall = Wall {}
-  Progress { wall, patch: 0, round: Round(Job.fresh(wall.target(0))) }
+  Progress { wall, patch: 0, round: Round(Job.fresh(wall.target(0), :big)) }
 }
 
 // A save's parts put back together, or none if the round doesn't fit the wall.
@@ -45,7 +45,7 @@ pub fn Progress.dealt_on(wall: Wall, log: [Entry]) -> Progress {
   proved require history.is_sound(log)
   claim result.is_fresh_on(wall) and result.log == log
 
-  var progress = Progress { wall, patch: 0, round: Round(Job.fresh(wall.target(0))), log }
+  var progress = Progress { wall, patch: 0, round: Round(Job.fresh(wall.target(0), :big)), log }
   progress.deal(none)
   progress
 }
@@ -53,7 +53,7 @@ pub fn Progress.dealt_on(wall: Wall, log: [Entry]) -> Progress {
 // Whether a fresh mix waits on the first bare patch of that wall, or of the next if it's finished.
 pub spec fn Progress.is_fresh_on(self, wall: Wall) -> Bool {
   @wall == (if wall.coats.has(none) { wall } else { wall.next() })
-    and @round == Round(Job.fresh(@wall.target(@patch)))
+    and @round == Round(Job.fresh(@wall.target(@patch), :big))
     and @wall.coats[@patch] is none
     and every earlier in 0..@patch { @wall.coats[earlier] is not none }
 }
@@ -111,7 +111,9 @@ pub fn Progress.play(edit self, move: Move) {
   claim if @round.job != old @round.job { @round.job.has_clean_answer() }
 
   // A scoop goes in the bucket, a call is judged by its color, and a dump gives the job back.
-  claim if move is :scoop(can) and not old @round.is_over() and old @round.mix().total() < 24 {
+  claim if move is :scoop(can)
+      and not old @round.is_over()
+      and old @round.mix().total() < old @round.job.size.scoops {
     @round.job == old @round.job and @round.added == old @round.added + [can]
   }
 
@@ -235,7 +237,7 @@ fn Progress.deal(edit self, drilled: Fault?) {
     @find_rescue(wall, fault) else panic("every wall has every rescue")
   } else {
     bare = wall.bare_patches()[0]
-    (bare, Job.fresh(wall.target(bare)))
+    (bare, Job.fresh(wall.target(bare), :big))
   }
 
   self = Progress { wall, patch, round: Round(job), log: @log }
@@ -253,7 +255,7 @@ fn Progress.find_rescue(self, wall: Wall, drilled: Fault) -> (PatchNumber, Job)?
     wall.coats[patch] is none or no_bare_patch_suits(wall, drilled)
   }
 
-  proof every_wall_has_every_rescue(wall, drilled)
+  proof every_wall_has_every_rescue(wall, drilled, :big)
   seed = @rounds_played()
   line = all_patches.sorted_by(at => @place_in_line(wall, at))
   prove every later in 0..line.size {
@@ -263,9 +265,9 @@ fn Progress.find_rescue(self, wall: Wall, drilled: Fault) -> (PatchNumber, Job)?
   }
 
   for turn, patch in line {
-    invariant every passed in 0..turn { not suits(wall.target(line[passed]), drilled) }
+    invariant every passed in 0..turn { not suits(wall.target(line[passed]), drilled, :big) }
 
-    if Job.rescue(wall.target(patch), drilled, seed) is some(job) { return (patch, job) }
+    if Job.rescue(wall.target(patch), drilled, :big, seed) is some(job) { return (patch, job) }
   }
 
   none
@@ -273,7 +275,7 @@ fn Progress.find_rescue(self, wall: Wall, drilled: Fault) -> (PatchNumber, Job)?
 
 spec fn no_bare_patch_suits(wall: Wall, drilled: Fault) -> Bool {
   every patch in all_patches {
-    wall.coats[patch] is not none or not suits(wall.target(patch), drilled)
+    wall.coats[patch] is not none or not suits(wall.target(patch), drilled, :big)
   }
 }
 

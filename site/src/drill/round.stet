@@ -2,7 +2,7 @@
 import json { Json }
 import ../paint/miss { Miss }
 import ../paint/pigment { Can }
-import ../paint/recipe { Recipe, capacity, tally }
+import ../paint/recipe { Recipe, tally }
 import ./fault { Fault, faults_in }
 import ./job { Job }
 
@@ -16,7 +16,7 @@ pub type Round {
   pub readonly added: List<Can> = [],
   pub readonly attempts: List<Attempt> = [],
   pub readonly stage: Stage = :mixing,
-} where job.start.total() + added.size <= capacity
+} where job.start.total() + added.size <= job.size.scoops
   // A verdict is always true of the paint that's in the bucket now.
   claim if @stage != :mixing {
     (@stage == :matched) == @job.target.accepts(@job.start.plus(tally(@added)))
@@ -35,7 +35,7 @@ pub fn Round.new(job: Job) -> Round { Round { job } }
 // All that's in the bucket.
 pub fn Round.mix(self) -> Recipe { @job.start.plus(tally(@added)) }
 
-pub fn Round.room(self) -> Int { capacity - @job.start.total() - @added.size }
+pub fn Round.room(self) -> Int { @job.size.scoops - @job.start.total() - @added.size }
 
 pub fn Round.is_over(self) -> Bool { @stage is :matched | :left }
 
@@ -49,7 +49,7 @@ pub fn Round.can_dump(self) -> Bool { not @is_over() and not @added.is_empty() }
 
 pub fn Round.scoop(edit self, can: Can) {
   claim @job == old @job
-  claim if old @is_over() or old @mix().total() == capacity {
+  claim if old @is_over() or old @mix().total() == @job.size.scoops {
     identical(self, old self)
   } else {
     @added == old @added + [can] and @stage == :mixing and @attempts == old @attempts
@@ -208,7 +208,7 @@ fn Round.faults_behind_dump(self, mix: Recipe) -> List<Fault> {
 // Whoever scoops the page's answer into the bucket that they were handed, in any order, has a
 // match.
 pub fn played(job: Job, scoops: [Can]) -> Round {
-  require 1 <= scoops.size <= capacity - job.start.total()
+  require 1 <= scoops.size <= job.size.scoops - job.start.total()
   claim if tally(scoops) == job.answer { result.stage == :matched }
 
   var round = Round(job)

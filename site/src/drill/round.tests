@@ -9,11 +9,11 @@ fn Round.scoop_all(edit self, scoops: [Can]) {
 }
 
 test "a different recipe passes if its color is close enough" {
-  expect played(Job.fresh(leaf), [:white, :yellow, :blue, :yellow, :blue]).stage == :matched
+  expect played(Job.fresh(leaf, :big), [:white, :yellow, :blue, :yellow, :blue]).stage == :matched
 }
 
 test "a miss can be mended, and calling it twice counts once" {
-  var round = played(Job.fresh(leaf), [:yellow, :blue])
+  var round = played(Job.fresh(leaf, :big), [:yellow, :blue])
   round.call()
   expect round.stage == :missed and round.calls().size == 1
   round.scoop_all([:yellow, :yellow])
@@ -23,7 +23,7 @@ test "a miss can be mended, and calling it twice counts once" {
 }
 
 test "only a coat that has just missed can be left" {
-  var round = played(Job.fresh(leaf), [:yellow])
+  var round = played(Job.fresh(leaf, :big), [:yellow])
   round.scoop(:red)
   round.leave()
   expect round.stage == :mixing
@@ -33,7 +33,7 @@ test "only a coat that has just missed can be left" {
 }
 
 test "a dump before the first call is evidence, and anything after that call isn't" {
-  var round = Round(Job.fresh(leaf))
+  var round = Round(Job.fresh(leaf, :big))
   round.scoop_all([:yellow, :yellow, :black])
   round.dump()
   round.scoop(:yellow)
@@ -46,7 +46,7 @@ test "a dump before the first call is evidence, and anything after that call isn
 }
 
 test "dumping one stray scoop wastes it, but isn't a habit" {
-  var round = Round(Job.fresh(leaf))
+  var round = Round(Job.fresh(leaf, :big))
   round.scoop(:black)
   round.dump()
   round.dump()
@@ -55,7 +55,7 @@ test "dumping one stray scoop wastes it, but isn't a habit" {
 
 test "the surround is blamed for a call, but not for a dump" {
   night = Color { lightness: 250, a: 0, b: 0 }
-  job = Job.fresh(Target { recipe: Recipe { white: 2, black: 1 }, surround: night })
+  job = Job.fresh(Target { recipe: Recipe { white: 2, black: 1 }, surround: night }, :big)
   too_light: List<Can> = [:white, :white, :white, :black]
   expect played(job, too_light).slips() == [:surround]
 
@@ -66,7 +66,7 @@ test "the surround is blamed for a call, but not for a dump" {
 }
 
 test "a rescue is judged only on its own fault, and only by a call" {
-  job = Job.rescue(leaf, :blue, 1) else panic("there's no rescue")
+  job = Job.rescue(leaf, :blue, :big, 1) else panic("there's no rescue")
   expect played(job, [:blue]).slips() == [:blue]
   expect played(job, [:black, :black, :black]).slips().is_empty()
 
@@ -87,29 +87,38 @@ test "a rescuer who falls short slips if they added to the paint, or were fooled
     (Fault.surround, Can.white, true),
   )
 
-  round = played(Job.rescue(slate, drilled, 1) else panic("there's no rescue"), [can])
+  round = played(Job.rescue(slate, drilled, :big, 1) else panic("there's no rescue"), [can])
   expect drilled.shows_in(round.mix(), slate)
   expect round.slips().has(drilled) == has_slipped
 }
 
 test "the trail has the miss after each scoop" {
-  trail = played(Job.fresh(leaf), [:yellow, :yellow, :blue, :yellow]).trail()
+  trail = played(Job.fresh(leaf, :big), [:yellow, :yellow, :blue, :yellow]).trail()
   expect trail.map(gap => gap.points().round_to(1)) == [27.0, 27.0, 3.4, 0.0]
 }
 
 test "dumping two scoops is evidence" {
-  var round = Round(Job.fresh(leaf))
+  var round = Round(Job.fresh(leaf, :big))
   round.scoop_all([:yellow, :black])
   round.dump()
   expect round.slips() == [:black]
 }
 
 test "every dump before the first call counts, and a fault that's repeated is one slip" {
-  var round = Round(Job.fresh(leaf))
+  var round = Round(Job.fresh(leaf, :big))
   for can in [Can.black, Can.blue, Can.black] {
     round.scoop_all([can, can])
     round.dump()
   }
 
   expect round.slips() == [:blue, :black]
+}
+
+test "a small bucket is full at 16 scoops, even after a dump" {
+  var round = Round(Job.fresh(leaf, :small))
+  for _ in 0..2 {
+    round.scoop_all(List.filled(17, Can.white))
+    expect round.mix() == Recipe { white: 16 } and not round.can_scoop()
+    round.dump()
+  }
 }

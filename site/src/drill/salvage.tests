@@ -78,7 +78,7 @@ test "a round that's unsound or doesn't fit gives way to a fresh mix on the firs
     and losses == [:round]
     and kept.log == progress.log
     and kept.wall == progress.wall
-  expect kept.patch == 2 and kept.round == Round(Job.fresh(progress.wall.target(2)))
+  expect kept.patch == 2 and kept.round == Round(Job.fresh(progress.wall.target(2), :big))
 }
 
 test "a round that's lost from a finished wall gives way to the next wall" {

@@ -1,20 +1,21 @@
 // The proof that a rescue can always be dealt. That depends on the murals' colors, so the build
 // looks for one on every wall. None of this runs in the page.
 import ../murals/mural { all_patches }
+import ../paint/recipe { BucketSize }
 import ./fault { Fault }
 import ./job { plainly_suits, suits }
 import ./wall { Wall, wall_count }
 
 // If this is refused after a mural or a pigment has changed, wall.tests says whether a wall has
 // really lost a rescue. If none has, widen the search in plainly_suits.
-pub proof fn every_wall_has_every_rescue(wall: Wall, drilled: Fault) {
-  claim has_rescue(wall, drilled)
+pub proof fn every_wall_has_every_rescue(wall: Wall, drilled: Fault, size: BucketSize) {
+  claim has_rescue(wall, drilled, size)
 
   prove surveyed.is_complete
 }
 
-pub spec fn has_rescue(wall: Wall, drilled: Fault) -> Bool {
-  any patch in all_patches { suits(wall.target(patch), drilled) }
+pub spec fn has_rescue(wall: Wall, drilled: Fault, size: BucketSize) -> Bool {
+  any patch in all_patches { suits(wall.target(patch), drilled, size) }
 }
 
 // A proof sees a constant's value but not how it was worked out, so its type says what it means.
@@ -39,5 +40,7 @@ fn survey_walls() -> Survey {
 }
 
 spec fn has_every_rescue(wall: Wall) -> Bool {
-  every drilled: Fault { has_rescue(wall, drilled) }
+  every drilled: Fault {
+    every size: BucketSize { has_rescue(wall, drilled, size) }
+  }
 }

@@ -2,7 +2,8 @@ import ../paint/color { Color }
 import ../paint/miss { Miss }
 import ../paint/recipe { Recipe, capacity }
 
-// A target's recipe takes at most half of the bucket, which leaves room to make up for a mistake.
+// A target's recipe takes at most half of the big bucket, so even the small one has room to make up
+// for a mistake.
 pub const largest_batch = capacity / 2
 
 // Yesterday's paint, and the color that lies round it on the wall. A target has no color but its

@@ -1,11 +1,12 @@
+import ../paint/recipe { BucketSize }
 import ./fault { Fault }
 import ./job { Job }
 
-test "every wall has a rescue for every fault" {
+test "every wall has a rescue for every fault, in both sizes of bucket" {
   set_time_limit(120s)
-  wall = Wall { number: each(0..wall_count) }
+  (wall, size) = (Wall { number: each(0..wall_count) }, each(BucketSize.all))
   for drilled in Fault.all {
-    expect all_patches.any(patch => Job.rescue(wall.target(patch), drilled, 0) is not none)
+    expect all_patches.any(patch => Job.rescue(wall.target(patch), drilled, size, 0) is not none)
   }
 }
 

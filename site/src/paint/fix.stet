@@ -1,39 +1,48 @@
 // Paint never comes back out of a bucket, so the only way to mend one is to add more.
 import ./color { Color }
 import ./pigment { Can }
-import ./recipe { Recipe, Scoops, capacity }
+import ./recipe { BucketSize, Recipe, Scoops }
 
 // Whether adding `more` to the bucket makes a match without overflowing it.
-pub fn is_fix(more: Recipe, bucket: Recipe, target: Color) -> Bool {
-  bucket.has_room_for(more) and bucket.plus(more).color().matches(target)
+pub fn is_fix(more: Recipe, bucket: Recipe, target: Color, size: BucketSize) -> Bool {
+  bucket.total() + more.total() <= size.scoops and bucket.plus(more).color().matches(target)
 }
 
 // The claims about hints and rescues all call is_fix, as their code does, so this pins it down.
-pub proof fn a_fix_is_a_match_that_fits(more: Recipe, bucket: Recipe, target: Color) {
-  claim is_fix(more, bucket, target)
-    == (bucket.total() + more.total() <= 24 and bucket.plus(more).color().matches(target))
+pub proof fn a_fix_is_a_match_that_fits(
+  more: Recipe,
+  bucket: Recipe,
+  target: Color,
+  size: BucketSize,
+) {
+  spec room = if size == :small { 16 } else { 24 }
+  claim is_fix(more, bucket, target, size)
+    == (bucket.total() + more.total() <= room and bucket.plus(more).color().matches(target))
 }
 
 // The fewest scoops that make the bucket match, or none if it's past saving. They take nothing from
 // the can that's named `without`.
-pub fn shortest(bucket: Recipe, target: Color, without: Can? = none) -> Recipe? {
-  claim if result is some(more) { is_fix(more, bucket, target) and leaves_out(more, without) }
+pub fn shortest(bucket: Recipe, target: Color, size: BucketSize, without: Can? = none) -> Recipe? {
+  claim if result is some(more) {
+    is_fix(more, bucket, target, size) and leaves_out(more, without)
+  }
 
   // Nobody is told to dump a bucket that could be saved, or to use more paint than it takes.
   claim every other: Recipe {
-    if is_fix(other, bucket, target) and leaves_out(other, without) {
+    if is_fix(other, bucket, target, size) and leaves_out(other, without) {
       result is some(more) and more.total() <= other.total()
     }
   }
 
-  for size in 0..=capacity - bucket.total() {
+  for scoops in 0..=size.scoops - bucket.total() {
     // No smaller fix was passed over, so the first that's found is the shortest.
     invariant every other: Recipe {
-      other.total() >= size or not (is_fix(other, bucket, target) and leaves_out(other, without))
+      other.total() >= scoops
+        or not (is_fix(other, bucket, target, size) and leaves_out(other, without))
     }
 
-    fixes =
-      recipes_of(size).filter(more => leaves_out(more, without) and is_fix(more, bucket, target))
+    fixes = recipes_of(scoops)
+      .filter(more => leaves_out(more, without) and is_fix(more, bucket, target, size))
     closest = fixes.min_by(more => bucket.plus(more).color().squared_distance(target))
     if closest is some(more) { return more }
   }

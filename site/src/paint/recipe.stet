@@ -1,11 +1,16 @@
-// A recipe is a whole number of scoops from each can, and always fits in the bucket.
+// A recipe is a whole number of scoops from each can, and always fits in the big bucket.
 import ./color { Color }
 import ./pigment { Can }
 
-// How many scoops the bucket holds.
+// How many scoops the big bucket holds.
 pub const capacity = 24
 
 pub type Scoops = Int where 0 <= it <= capacity
+
+pub table BucketSize | scoops: Scoops {
+  big                | capacity
+  small              | 16
+}
 
 pub data Recipe {
   white: Scoops = 0,

@@ -1,10 +1,10 @@
 // Draws the bucket, and a gauge of the scoops that are in it.
 import ../drill/round { Round }
-import ../paint/recipe { capacity }
 
 pub view Bucket(round: Round) {
   live mix = round.mix()
   live scoops = round.job.start.scoops() + round.added
+  live capacity = round.job.size.scoops
 
   <svg class="bucket" viewBox="0 0 300 216" role="img" aria-label="Your bucket">
     <clipPath id="mouth"><ellipse cx="150" cy="72" rx="112" ry="62"/></clipPath>
@@ -33,7 +33,7 @@ pub view Bucket(round: Round) {
   </svg>
   <div class="fullness">
     <div class="slots" aria-hidden="true">
-      for at in 0..capacity {
+      for at in 0..@capacity {
         if @scoops.get(at) is some(can) {
           <i class="filled" style.background-color="{can.color().rgb()}"></i>
         } else {
@@ -41,6 +41,6 @@ pub view Bucket(round: Round) {
         }
       }
     </div>
-    <output>"{@mix.total()} of {capacity} scoops"</output>
+    <output>"{@mix.total()} of {@capacity} scoops"</output>
   </div>
 }

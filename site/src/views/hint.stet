@@ -2,7 +2,7 @@ import icons { Icon }
 import ../drill/round { Round }
 import ../paint/fix
 
-// A hint is about one bucket and one target, so the caller gives those as this view's key.
+// A hint is about one mix, one size and one target, so the caller gives those as this view's key.
 pub view Hint(round: Round) {
   var advice: Text? = none
 
@@ -17,7 +17,7 @@ pub view Hint(round: Round) {
 }
 
 fn advice_for(round: Round) -> Text {
-  more = fix.shortest(round.mix(), round.job.target.color())
+  more = fix.shortest(round.mix(), round.job.target.color(), round.job.size)
     else return "Nothing that fits can save this bucket. Dump it."
 
   can = more.cans().max_by(can => more.scoops_of(can)) else return "Stop there. It matches now."

@@ -46,7 +46,9 @@ pub view Verdict(progress: Progress, on.carry_on) {
     if progress.keeps_earlier_match() {
       <p class="kept">"Your earlier match stays on the wall."</p>
     }
-    if not round.is_over() { <Hint key={(round.mix(), target)} round={round}/> }
+    if not round.is_over() {
+      <Hint key={(round.mix(), round.job.size, target)} round={round}/>
+    }
     if round.stage == :missed {
       kept = if progress.wall.is_matched(progress.patch) {
         "your earlier match"
