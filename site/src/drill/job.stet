@@ -58,7 +58,7 @@ pub fn Job.rescue(target: Target, drilled: Fault, size: BucketSize, seed: Int) -
   claim if result is some(job) {
     6 <= job.start.total() <= 12
       and 5.0 <= target.miss(job.start).points() <= 14.0
-      and job.start.total() + job.answer.total() <= if size == :small { 14 } else { 22 }
+      and job.has_room_in(size)
   }
 
   // The answer never adds the paint that spoiled the bucket, and is the shortest that doesn't.
@@ -89,7 +89,26 @@ pub fn Job.rescue(target: Target, drilled: Fault, size: BucketSize, seed: Int) -
   }
 }
 
-pub spec fn Job.has_clean_answer(self) -> Bool {
+// The same paint in a bucket of that size. It's none if that wouldn't leave two scoops to spare, or
+// if it's an older save's rescue, whose answer adds the paint that spoiled it.
+pub fn Job.poured_into(self, size: BucketSize) -> Job? {
+  claim (result is not none) == (@has_room_in(size) and @has_clean_answer())
+  claim if result is some(job) { job.has_paint_of(self) and job.size == size }
+
+  is_roomy = @start.total() + @answer.total() + spare_scoops <= size.scoops
+  if is_roomy and @has_clean_answer() { Job { ..self, size } } else { none }
+}
+
+pub spec fn Job.has_paint_of(self, other: Job) -> Bool {
+  (@target, @start, @answer, @fault) == (other.target, other.start, other.answer, other.fault)
+}
+
+// Whether a bucket of that size would hold the fix and two scoops more.
+pub spec fn Job.has_room_in(self, size: BucketSize) -> Bool {
+  @start.total() + @answer.total() <= if size == :small { 14 } else { 22 }
+}
+
+pub fn Job.has_clean_answer(self) -> Bool {
   (@fault != some(:blue) or @answer.blue == 0) and (@fault != some(:black) or @answer.black == 0)
 }
 

@@ -3,6 +3,7 @@ import json { Json }
 import ../murals/motif { Motif }
 import ../murals/mural { PatchNumber, all_patches }
 import ../paint/pigment { Can }
+import ../paint/recipe { BucketSize }
 import ./entry { Entry, largest_count }
 import ./fault { Fault }
 import ./habits
@@ -12,13 +13,15 @@ import ./round { Round }
 import ./survey { every_wall_has_every_rescue }
 import ./wall { Wall }
 
-pub type Move = scoop(Can) | call | dump | leave | next | practice(Fault)
+pub type Move = scoop(Can) | call | dump | leave | next | practice(Fault) | choose(BucketSize)
 
 pub type Progress {
   pub readonly wall: Wall,
   pub readonly patch: PatchNumber,
   pub readonly round: Round,
   pub readonly log: List<Entry> = [],
+  // It's none until the painter chooses, so one who never does is saved as before there were sizes.
+  pub readonly choice: BucketSize? = none,
 }
   // The painter is judged against the very color that's on the wall.
   claim @round.job.target == @wall.target(@patch)
@@ -28,24 +31,39 @@ pub type Progress {
 pub Progress is Json { is_saved = true }
 
 pub fn Progress.new() -> Progress {
+  claim result.chosen_size() == :big and result.round.job.size == :big
+
   wall = Wall {}
   Progress { wall, patch: 0, round: Round(Job.fresh(wall.target(0), :big)) }
 }
 
 // A save's parts put back together, or none if the round doesn't fit the wall.
-pub fn Progress.resumed(wall: Wall, patch: PatchNumber, round: Round, log: [Entry]) -> Progress? {
+pub fn Progress.resumed(
+  wall: Wall,
+  patch: PatchNumber,
+  round: Round,
+  log: [Entry],
+  choice: BucketSize?,
+) -> Progress? {
   proved require history.is_sound(log)
 
   if round.job.target != wall.target(patch) { return none }
-  Progress { wall, patch, round, log }
+  Progress { wall, patch, round, log, choice }
 }
 
-// A save's wall and logbook, with a fresh mix in place of its round.
-pub fn Progress.dealt_on(wall: Wall, log: [Entry]) -> Progress {
+// A save's wall, logbook and choice, with a fresh mix in place of its round.
+pub fn Progress.dealt_on(wall: Wall, log: [Entry], choice: BucketSize?) -> Progress {
   proved require history.is_sound(log)
-  claim result.is_fresh_on(wall) and result.log == log
+  claim result.is_fresh_on(wall) and result.log == log and result.choice == choice
 
-  var progress = Progress { wall, patch: 0, round: Round(Job.fresh(wall.target(0), :big)), log }
+  var progress = Progress {
+    wall,
+    patch: 0,
+    round: Round(Job.fresh(wall.target(0), :big)),
+    log,
+    choice,
+  }
+
   progress.deal(none)
   progress
 }
@@ -53,10 +71,13 @@ pub fn Progress.dealt_on(wall: Wall, log: [Entry]) -> Progress {
 // Whether a fresh mix waits on the first bare patch of that wall, or of the next if it's finished.
 pub spec fn Progress.is_fresh_on(self, wall: Wall) -> Bool {
   @wall == (if wall.coats.has(none) { wall } else { wall.next() })
-    and @round == Round(Job.fresh(@wall.target(@patch), :big))
+    and @round == Round(Job.fresh(@wall.target(@patch), @chosen_size()))
     and @wall.coats[@patch] is none
     and every earlier in 0..@patch { @wall.coats[earlier] is not none }
 }
+
+// The size of the next bucket, which the one in hand may not have.
+pub fn Progress.chosen_size(self) -> BucketSize { @choice else :big }
 
 pub fn Progress.motif(self) -> Motif { @wall.mural().patches[@patch].motif }
 
@@ -107,8 +128,34 @@ pub fn Progress.play(edit self, move: Move) {
     @round.is_untouched() and @round.job.fault == some(asked)
   }
 
-  // No rescue is dealt whose answer adds the paint that spoiled it.
-  claim if @round.job != old @round.job { @round.job.has_clean_answer() }
+  // No rescue is dealt whose answer adds the paint that spoiled it, or leaves no scoops to spare.
+  claim if @round.job != old @round.job {
+    @round.job.has_clean_answer() and @round.job.has_room_in(@round.job.size)
+  }
+
+  // Only the painter changes their choice, and every bucket that they're handed has that size.
+  claim @choice == if move is :choose(size) { some(size) } else { old @choice }
+  claim if @round.job != old @round.job or (old @round.is_over() and not @round.is_over()) {
+    @round.job.size == @chosen_size()
+  }
+
+  // From its first scoop to the end of its round, a bucket keeps its size, even if it's dumped.
+  claim if not old @round.is_untouched() and not old @round.is_over() {
+    @round.job == old @round.job and not @round.is_untouched()
+  }
+
+  // A change of size is made at once before the first scoop, and otherwise waits. It logs nothing,
+  // paints nothing, and is no way out of a rescue.
+  claim if move is :choose(size) {
+    (@wall, @log) == (old @wall, old @log)
+      and if old @round.is_untouched() {
+        @round.is_untouched()
+          and @round.job.size == size
+          and @round.job.fault == old @round.job.fault
+      } else {
+        (@patch, @round) == (old @patch, old @round)
+      }
+  }
 
   // A scoop goes in the bucket, a call is judged by its color, and a dump gives the job back.
   claim if move is :scoop(can)
@@ -159,7 +206,9 @@ pub fn Progress.play(edit self, move: Move) {
   }
 
   // A round can't be logged twice, since once it's over it stays so until a new one is dealt.
-  claim if old @round.is_over() { self == old self or @round.is_untouched() }
+  claim if old @round.is_over() {
+    self == Progress { ..old self, choice: @choice } or @round.is_untouched()
+  }
 
   was_over = @round.is_over()
   match move {
@@ -169,6 +218,10 @@ pub fn Progress.play(edit self, move: Move) {
     :leave => @round.leave()
     :next => if was_over { @deal(@next_drill()) }
     :practice(drilled) => if @can_practice() { @deal(drilled) }
+    :choose(size) => {
+      @choice = size
+      if @round.is_untouched() and @round.job.size != size { @change_bucket() }
+    }
   }
 
   if @round.is_over() and not was_over { @finish() }
@@ -209,7 +262,10 @@ spec fn Progress.has_earned_any_cure(self, before: Progress) -> Bool {
 
 fn Progress.finish(edit self) {
   proved require @round.is_over()
-  claim @round == old @round and @has_logged(old self) and @log.size <= 115
+  claim @round == old @round
+    and @choice == old @choice
+    and @has_logged(old self)
+    and @log.size <= 115
   claim @has_earned_any_cure(old self)
 
   number = @rounds_played() + 1
@@ -225,39 +281,81 @@ fn Progress.deal(edit self, drilled: Fault?) {
   claim @round.job.fault == drilled and @round == Round(@round.job) and @log == old @log
   claim @wall == if old @wall.is_finished() { old @wall.next() } else { old @wall }
 
-  claim @round.job.has_clean_answer()
+  claim @choice == old @choice and @round.job.size == @chosen_size()
+  claim @round.job.has_clean_answer() and @round.job.has_room_in(@chosen_size())
   claim if drilled is none { @is_fresh_on(old @wall) }
 
   // A coat is never painted over while a bare patch would do.
   claim @wall.coats[@patch] is none
-    or (drilled is some(fault) and no_bare_patch_suits(@wall, fault))
+    or (drilled is some(fault) and no_bare_patch_suits(@wall, fault, @chosen_size()))
 
   wall = if @wall.is_finished() { @wall.next() } else { @wall }
   (patch, job) = if drilled is some(fault) {
     @find_rescue(wall, fault) else panic("every wall has every rescue")
   } else {
     bare = wall.bare_patches()[0]
-    (bare, Job.fresh(wall.target(bare), :big))
+    (bare, Job.fresh(wall.target(bare), @chosen_size()))
   }
 
-  self = Progress { wall, patch, round: Round(job), log: @log }
+  self = Progress { ..self, wall, patch, round: Round(job) }
+}
+
+// Swaps a bucket that hasn't been touched for one of the chosen size. A rescue may not fit that,
+// and its patch may have no other that does.
+fn Progress.change_bucket(edit self) {
+  proved require @round.is_untouched()
+  claim (@wall, @log, @choice) == (old @wall, old @log, old @choice)
+  claim @round == Round(@round.job) and @round.job.fault == old @round.job.fault
+  claim @round.job.size == @chosen_size()
+  claim @round.job.has_clean_answer() and @round.job.has_room_in(@chosen_size())
+
+  // A rescue that stays on its patch keeps its paint if it can.
+  spec held = old @round.job
+  claim if held.fault is none {
+    @patch == old @patch
+  } else if @patch == old @patch and held.has_room_in(@chosen_size()) and held.has_clean_answer() {
+    @round.job.has_paint_of(held)
+  }
+
+  // A coat is never painted over while a bare patch would do.
+  claim if held.fault is some(fault) {
+    @wall.coats[@patch] is none or no_bare_patch_suits(@wall, fault, @chosen_size())
+  }
+
+  (patch, job) = if @round.job.fault is some(drilled) {
+    (found, dealt) =
+      @find_rescue(@wall, drilled, would_stay: true) else panic("every wall has every rescue")
+    poured = if found == @patch { @round.job.poured_into(@chosen_size()) } else { none }
+    (found, poured else dealt)
+  } else {
+    (@patch, Job.fresh(@round.job.target, @chosen_size()))
+  }
+
+  self = Progress { ..self, patch, round: Round(job) }
 }
 
 // A rescue goes to a bare patch if one suits the fault. Otherwise the painted ones take turns to
 // get a second coat.
-fn Progress.find_rescue(self, wall: Wall, drilled: Fault) -> (PatchNumber, Job)? {
+fn Progress.find_rescue(
+  self,
+  wall: Wall,
+  drilled: Fault,
+  would_stay: Bool = false,
+) -> (PatchNumber, Job)? {
   claim result is some((patch, job))
     and job.fault == some(drilled)
     and job.target == wall.target(patch)
+    and job.size == @chosen_size()
     and job.has_clean_answer()
+    and job.has_room_in(job.size)
 
   claim if result is some((patch, _)) {
-    wall.coats[patch] is none or no_bare_patch_suits(wall, drilled)
+    wall.coats[patch] is none or no_bare_patch_suits(wall, drilled, @chosen_size())
   }
 
-  proof every_wall_has_every_rescue(wall, drilled, :big)
-  seed = @rounds_played()
-  line = all_patches.sorted_by(at => @place_in_line(wall, at))
+  (size, seed) = (@chosen_size(), @rounds_played())
+  proof every_wall_has_every_rescue(wall, drilled, size)
+  line = all_patches.sorted_by(at => @place_in_line(wall, at, would_stay))
   prove every later in 0..line.size {
     every earlier in 0..later {
       wall.coats[line[earlier]] is none or wall.coats[line[later]] is not none
@@ -265,25 +363,27 @@ fn Progress.find_rescue(self, wall: Wall, drilled: Fault) -> (PatchNumber, Job)?
   }
 
   for turn, patch in line {
-    invariant every passed in 0..turn { not suits(wall.target(line[passed]), drilled, :big) }
+    invariant every passed in 0..turn { not suits(wall.target(line[passed]), drilled, size) }
 
-    if Job.rescue(wall.target(patch), drilled, :big, seed) is some(job) { return (patch, job) }
+    if Job.rescue(wall.target(patch), drilled, size, seed) is some(job) { return (patch, job) }
   }
 
   none
 }
 
-spec fn no_bare_patch_suits(wall: Wall, drilled: Fault) -> Bool {
+spec fn no_bare_patch_suits(wall: Wall, drilled: Fault, size: BucketSize) -> Bool {
   every patch in all_patches {
-    wall.coats[patch] is not none or not suits(wall.target(patch), drilled, :big)
+    wall.coats[patch] is not none or not suits(wall.target(patch), drilled, size)
   }
 }
 
 // The bare patches come first, going round from the current one. Then come the painted ones, from
-// the oldest coat, with the current patch last.
-fn Progress.place_in_line(self, wall: Wall, patch: PatchNumber) -> (Bool, Int) {
+// the oldest coat, with the current patch last. But if the painter would stay on that patch, it's
+// the first of its kind.
+fn Progress.place_in_line(self, wall: Wall, patch: PatchNumber, would_stay: Bool) -> (Bool, Int) {
   claim result.0 == (wall.coats[patch] is not none)
 
+  if would_stay and patch == @patch { return (wall.coats[patch] is not none, -2) }
   if wall.coats[patch] is none {
     return (false, if patch > @patch { 0 } else { 1 })
   }

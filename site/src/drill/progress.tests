@@ -1,5 +1,5 @@
 import ../paint/recipe { Recipe }
-import ./wall { wall_count }
+import ./wall { WallNumber, wall_count }
 
 fn Progress.call_with(edit self, added: Recipe) {
   for can in added.scoops() { @play(:scoop(can)) }
@@ -173,4 +173,100 @@ test "the round after the billionth numbers the logbook afresh" {
   expect progress.log.map(entry => entry.number) == [999_999_999, 1_000_000_000]
   progress.solve()
   expect progress.log.map(entry => entry.number) == [1, 2, 3]
+}
+
+// A painter who comes to a wall on which just these patches are bare.
+fn arriving(number: WallNumber, bare: [PatchNumber]) -> Progress {
+  var wall = Wall { number }
+  for at in all_patches {
+    if not bare.has(at) { wall.coats[at] = wall.target(at).recipe }
+  }
+
+  Progress.dealt_on(wall, [], none)
+}
+
+test "a painter with the small bucket can do every fresh mix and every rescue on every wall" {
+  set_time_limit(120s)
+  var progress = Progress()
+  progress.play(:choose(:small))
+  var done = Set<(Int, Fault?)>()
+  while done.size < wall_count * 4 {
+    if Fault.all.first_where(it => not done.has((progress.wall.number, some(it)))) is some(asked) {
+      progress.play(:practice(asked))
+    }
+
+    done.add((progress.wall.number, progress.round.job.fault))
+    expect progress.round.room() == 16 - progress.round.job.start.total()
+    expect progress.round.room() >= progress.round.job.answer.total() + 2
+    progress.solve()
+  }
+}
+
+test "on any wall, an untouched rescue can still be done after its size changes" {
+  set_time_limit(120s)
+  var progress = arriving(each(0..wall_count), all_patches)
+  progress.play(:practice(each(Fault.all)))
+  dealt = copy progress
+  for size in [BucketSize.small, BucketSize.big] {
+    before = copy progress.round.job
+    progress.play(:choose(size))
+    job = progress.round.job
+    expect job.size == size and job.fault == before.fault and progress.round.is_untouched()
+    expect (progress.wall, progress.log) == (dealt.wall, dealt.log)
+    expect (job.start == before.start)
+      == (before.start.total() + before.answer.total() + 2 <= size.scoops)
+
+    var finished = copy progress
+    finished.solve()
+  }
+}
+
+test "a rescue moves only if its patch has none in the new size, or for a bare patch that has" {
+  // The Garden's third patch has a rescue from black only in the big bucket.
+  var progress = arriving(1, [2])
+  progress.play(:practice(:black))
+  dealt = copy progress.round
+  expect progress.patch == 2
+  progress.play(:choose(:small))
+  expect progress.patch == 3 and progress.round.job.fault == some(:black)
+  progress.play(:choose(:big))
+  expect progress.patch == 2 and progress.round == dealt
+}
+
+test "a rescue stays on its patch if that suits the new size, whether bare or painted" {
+  // The Harbor's last two patches have a rescue from black in both sizes.
+  var progress = arriving(0, each([0], [0, 4, 5]))
+  for _ in 0..3 {
+    progress.play(:practice(:black))
+    patch = progress.patch
+    for size in [BucketSize.small, BucketSize.big] {
+      progress.play(:choose(size))
+      expect progress.patch == patch
+    }
+  }
+}
+
+test "once a round has begun, a change of size waits for the next bucket" {
+  (held, chosen) = each((BucketSize.big, BucketSize.small), (BucketSize.small, BucketSize.big))
+  moves: List<Move> = each([Move.call], [Move.dump], [Move.call, Move.leave])
+  var progress = Progress()
+  for move in [Move.choose(held), :practice(:blue), :scoop(:black)] + moves { progress.play(move) }
+  before = copy progress
+  progress.play(:choose(chosen))
+  expect progress == Progress { ..before, choice: chosen } and progress.round.job.size == held
+
+  progress.botch(Recipe { black: 1 })
+  expect progress.round.job.size == chosen and progress.round.job.fault is none
+}
+
+test "the same scoops get the same verdicts, slips and habits in both sizes" {
+  mix = each(Recipe { blue: 2 }, Recipe { yellow: 9, black: 7 }, Recipe { yellow: 2, red: 1 })
+  var big = Progress(), small = Progress()
+  small.play(:choose(:small))
+  for _ in 0..2 {
+    big.botch(mix)
+    small.botch(mix)
+  }
+
+  expect small.log == big.log and small.round.job.fault == big.round.job.fault
 }

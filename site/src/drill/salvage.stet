@@ -1,18 +1,27 @@
-// What can be kept of a damaged save. Its logbook, its wall and its round are judged separately.
+// What can be kept of a damaged save. Its logbook, its wall, its round and its choice of bucket are
+// judged separately.
 import json { Json }
 import ../murals/mural { PatchNumber }
+import ../paint/recipe { BucketSize }
 import ./entry { Entry }
 import ./history
 import ./progress { Progress }
 import ./round { Round }
 import ./wall { Wall }
 
-pub type Loss = logbook | some_entries | wall | round
+pub type Loss = logbook | some_entries | wall | round | choice
 
 pub data Salvage { progress: Progress, losses: List<Loss>, is_renumbered: Bool }
 
-// Each part of a save, and each entry of its logbook, is none if it couldn't be read.
-data Parts { log: List<Entry?>?, wall: Wall?, patch: PatchNumber?, round: Round? }
+// Each part of a save, and each entry of its logbook, is none if it couldn't be read. A choice
+// that was never made is `some(none)`.
+data Parts {
+  log: List<Entry?>?,
+  wall: Wall?,
+  patch: PatchNumber?,
+  round: Round?,
+  choice: BucketSize??,
+}
 
 // It's none if the text isn't JSON, and so has no parts.
 pub fn salvage(text: Str) -> Salvage? {
@@ -25,6 +34,7 @@ pub fn salvage(text: Str) -> Salvage? {
     wall: part<Wall>(doc.at("wall")),
     patch: patch_in(doc.at("patch")),
     round: part<Round>(doc.at("round")),
+    choice: choice_in(doc.at("choice")),
   })
 }
 
@@ -33,6 +43,10 @@ fn part<T: Json + Owned>(node: json.Node) -> T? {
 }
 
 fn patch_in(node: json.Node) -> PatchNumber? { PatchNumber.of(try node.as_int()) }
+
+fn choice_in(node: json.Node) -> BucketSize?? {
+  if node.has_value() { part<BucketSize?>(node) } else { some(none) }
+}
 
 fn entries_in(node: json.Node) -> List<Entry?>? {
   var entries = List<Entry?>()
@@ -63,9 +77,13 @@ fn assemble(parts: Parts) -> Salvage {
     result.progress.is_fresh_on(parts.wall else Wall {}) and result.losses.has(:round)
   }
 
+  // The choice of bucket is kept if it can be read, and is otherwise the big one.
+  claim result.progress.chosen_size() == if parts.choice is some(some(size)) { size } else { :big }
+
   // The painter is told of every other loss too, and of none that didn't happen.
   spec has_lost_entries = parts.log is none or owed.size < (parts.log else []).size
   claim result.losses.has(:wall) == (parts.wall is none)
+  claim result.losses.has(:choice) == (parts.choice is none)
   claim result.losses.has(:logbook) == (has_lost_entries and owed.is_empty())
   claim result.losses.has(:some_entries) == (has_lost_entries and not owed.is_empty())
 
@@ -78,14 +96,23 @@ fn assemble(parts: Parts) -> Salvage {
     losses.push(if log.is_empty() { :logbook } else { :some_entries })
   }
 
+  choice = parts.choice else none
+  if parts.choice is none { losses.push(:choice) }
   if parts.wall is none { losses.push(:wall) }
-  if resumed(parts, log) is some(progress) { return Salvage { progress, losses, is_renumbered } }
+  if resumed(parts, log, choice) is some(progress) {
+    return Salvage { progress, losses, is_renumbered }
+  }
+
   losses.push(:round)
-  Salvage { progress: Progress.dealt_on(parts.wall else Wall {}, log), losses, is_renumbered }
+  Salvage {
+    progress: Progress.dealt_on(parts.wall else Wall {}, log, choice),
+    losses,
+    is_renumbered,
+  }
 }
 
-fn resumed(parts: Parts, log: [Entry]) -> Progress? {
+fn resumed(parts: Parts, log: [Entry], choice: BucketSize?) -> Progress? {
   proved require history.is_sound(log)
 
-  Progress.resumed(try parts.wall, try parts.patch, try parts.round, log)
+  Progress.resumed(try parts.wall, try parts.patch, try parts.round, log, choice)
 }

@@ -145,3 +145,33 @@ test "a bad number on an entry that's dropped leaves the others' numbers alone" 
   kept = salvaged(sample(), `"number":1,"motif":"sun"`, `"number":9,"motif":"nonsense"`)
   expect not kept.is_renumbered and kept.progress.log.map(entry => entry.number) == [2]
 }
+
+// The sample's painter, who has the small bucket in hand with one white in it.
+fn small_sample() -> Progress {
+  var progress = Progress()
+  progress.play(:choose(:small))
+  for _ in 0..2 { progress = solved(progress, then_next: true) }
+  progress.play(:scoop(:white))
+  progress
+}
+
+test "a choice that can't be read is lost alone, and the bucket in hand keeps its size" {
+  progress = small_sample()
+  Salvage { progress: kept, losses, is_renumbered } =
+    salvaged(progress, `"choice":"small"`, each(`"choice":"tiny"`, `"choice":16`))
+  expect not is_renumbered and losses == [:choice] and kept.chosen_size() == :big
+  expect (kept.wall, kept.round, kept.log) == (progress.wall, progress.round, progress.log)
+}
+
+test "the choice outlasts damage to any other part, and the next bucket has that size" {
+  (sound, damaged, lost): (Str, Str, List<Loss>) = each(
+    (`"sun"`, `"nonsense"`, [Loss.some_entries]),
+    (`"number":0`, `"number":30`, [Loss.wall, Loss.round]),
+    (`"size":"small"`, `"size":"tiny"`, [Loss.round]),
+    (`"added":[`, `"added":[` + `"red",`.repeat(16), [Loss.round]),
+  )
+
+  kept = salvaged(small_sample(), sound, damaged)
+  expect kept.losses == lost
+  expect kept.progress.chosen_size() == :small and kept.progress.round.job.size == :small
+}

@@ -1,4 +1,5 @@
 // A recipe is a whole number of scoops from each can, and always fits in the big bucket.
+import json { Json }
 import ./color { Color }
 import ./pigment { Can }
 
@@ -11,6 +12,8 @@ pub table BucketSize | scoops: Scoops {
   big                | capacity
   small              | 16
 }
+
+pub BucketSize is Json
 
 pub data Recipe {
   white: Scoops = 0,

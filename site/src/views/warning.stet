@@ -36,4 +36,5 @@ table part_name(loss: Loss) -> Str {
   :some_entries => "part of the logbook"
   :wall         => "the wall"
   :round        => "the bucket"
+  :choice       => "the choice of size"
 }
