@@ -39,6 +39,8 @@ pub fn call_our_answer(tab: BrowserTab) {
 
 pub fn text_of(tab: BrowserTab, selector: Str) -> Text { tab.texts(css(selector)).join(" | ") }
 
+pub fn chosen_bucket(tab: BrowserTab) -> Text { text_of(tab, ".size-picker [aria-pressed=true]") }
+
 pub fn fill_of(tab: BrowserTab, selector: Str) -> Text? { tab.attribute(css(selector), "fill") }
 
 // Misses, leaves the seam, and goes on to the next bucket.

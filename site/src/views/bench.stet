@@ -2,13 +2,17 @@
 import icons { Icon }
 import widgets/shortcuts { KeyCaps }
 import ../drill/fault { bench }
+import ../drill/progress { Progress }
 import ../drill/round { Round }
 import ../keys { call_key, key_for }
 import ../paint/pigment { Can }
 import ../painter { play }
 import ./bucket { Bucket }
+import ./size_picker { SizePicker }
 
-pub view Bench(round: Round) {
+pub view Bench(progress: Progress) {
+  round = progress.round
+
   <section
     class="bench light"
     aria-label="Bench"
@@ -17,6 +21,7 @@ pub view Bench(round: Round) {
   >
     <Bucket round={round}/>
     if not round.is_over() { <Controls round={round}/> }
+    <SizePicker progress={progress}/>
   </section>
 }
 

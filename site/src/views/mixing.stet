@@ -22,7 +22,7 @@ pub view Mixing(progress: Progress, on.carry_on) {
       <WorkingWall progress={progress}/>
     }
     <div class="work">
-      <Bench round={round}/>
+      <Bench progress={progress}/>
       if round.is_over() { <Review round={round}/> } else { <Noticed log={progress.log}/> }
     </div>
     <section class="notes sheet" aria-label="Notes" aria-live="polite">
