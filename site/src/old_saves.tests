@@ -12,7 +12,9 @@ import ./drill/wall { Wall }
 import ./murals/mural { all_patches }
 import ./paint/fix { recipes_of }
 import ./paint/recipe { Recipe }
-import ./steps { add_painter, call, crew_of, follow_hints, remove, text_of }
+import ./steps {
+  add_painter, call, call_our_answer, chosen_bucket, crew_of, follow_hints, remove, text_of,
+}
 
 // The page wrote these in January 2027.
 const blue_rescue: Str = embed "old_saves/blue_rescue.json"
@@ -56,8 +58,9 @@ test "an old file is read with nothing lost" {
   expect Backup.read(before_sizes_file)?.text() == before_sizes_file.trim()
 }
 
-test "an old save is Painter 1's, and opens with no warning" with test_tabs {
+test "an old save is Painter 1's, and opens with the big bucket and no warning" with test_tabs {
   tab = open_save(each(fixed_saves))
+  expect chosen_bucket(tab) == "Big bucket" and tab.count(css(".slots i")) == 24
   expect text_of(tab, ".turn") == "Painter 1's turn" and crew_of(tab).size == 1
   expect tab.count(css(".toast, .alert")) == 0
 }
@@ -109,6 +112,14 @@ test "an old save keeps a rescue that would no longer be dealt" with test_tabs {
   call(tab, "wwwwwwwwbbbbb")
   expect tab.is_visible("It's a match!")
   expect text_of(tab, ".amounts") == "1 white, 3 yellow, 3 blue | 8 white, 5 blue | 8 white, 5 blue"
+}
+
+test "that rescue gives way to one that fits the small bucket" with test_tabs {
+  tab = open_save(blue_added_to_blue)
+  tab.click("Small bucket")
+  expect tab.count(css(".slots i")) == 16 and tab.is_visible("Someone overdid the blue")
+  call_our_answer(tab)
+  expect tab.is_visible("It's a match!")
 }
 
 // Those saves are on six patches out of 180. The rest of these tests cover what any other save is

@@ -2,7 +2,8 @@ import json
 import random
 import test_tabs { BrowserTab, css, open_tab, wait }
 import ./steps {
-  add_painter, all_stored, ana_and_ben, botch, call, crew_of, saved_text, scoop, switch_to, text_of,
+  add_painter, all_stored, ana_and_ben, botch, call, chosen_bucket, crew_of, saved_text, scoop,
+  switch_to, text_of,
 }
 
 with test_tabs
@@ -185,6 +186,16 @@ test "a damaged wall takes its round with it, and leaves the logbook" {
   expect warnings(tab) == warning_that("The wall and the bucket were lost.")
   tab.click("Logbook")
   expect text_of(tab, ".stats dd") == "2 of 2 | 2 | 0"
+}
+
+test "a damaged choice of size is lost alone, and the painter is told" {
+  tab = begin_the_tree()
+  tab.click("Small bucket")
+  _ = damage(tab, `"small"`, `"smell"`)
+  tab.reload()
+  expect tab.is_visible("Match the tree") and tab.is_visible("1 of 24 scoops")
+  expect chosen_bucket(tab) == "Big bucket"
+  expect warnings(tab) == warning_that("The choice of size was lost.")
 }
 
 test "the entries that are kept still show their habits" {

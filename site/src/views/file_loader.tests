@@ -1,8 +1,10 @@
 import json
 import test_tabs { BrowserTab, css, open_tab }
 import ../drill/progress { Progress }
-import ../old_saves { fixed_saves }
-import ../steps { add_painter, all_stored, ana_and_ben, crew_of, rename, scoop, switch_to, text_of }
+import ../old_saves { before_sizes, before_sizes_file, fixed_saves }
+import ../steps {
+  add_painter, all_stored, ana_and_ben, chosen_bucket, crew_of, rename, scoop, switch_to, text_of,
+}
 
 with test_tabs
 
@@ -60,6 +62,44 @@ test "a file gives back exactly the progress that was saved" {
     .any((key, text) => key.starts_with("progress/") and text == sample.trim())
 }
 
+test "the small bucket goes along in a file, until its painter starts over" {
+  tab = open_tab("/")
+  rename(tab, "Painter 1", "Ana")
+  for label in ["Wall", "Small bucket"] { tab.click(label) }
+  scoop(tab, "yy")
+  add_painter(tab, "Ben")
+  expect tab.is_visible("0 of 24 scoops")
+
+  phone = open_tab("/", browser: "phone")
+  load(phone, save_to_file(tab, "Ana"))
+  expect phone.is_visible("2 of 16 scoops") and chosen_bucket(phone) == "Small bucket"
+  for label in ["Logbook", "Start over", "Erase it all"] { phone.click(label) }
+  expect phone.is_visible("0 of 24 scoops") and chosen_bucket(phone) == "Big bucket"
+}
+
+test "a change of size that's waiting goes along in a file" {
+  tab = open_tab("/")
+  add_painter(tab, "Ana")
+  for label in ["Small bucket", "Add red", "Big bucket"] { tab.click(label) }
+  phone = open_tab("/", browser: "phone")
+  load(phone, save_to_file(tab, "Ana"))
+  expect phone.is_visible("1 of 16 scoops") and chosen_bucket(phone) == "Big bucket"
+}
+
+test "a save and a file from before there were sizes open with the big bucket" {
+  tab = open_tab("/")
+  tab.store(:local, "progress", before_sizes)
+  tab.reload()
+  expect tab.is_visible("18 of 24 scoops") and chosen_bucket(tab) == "Big bucket"
+  expect tab.count(css(".toast, .alert")) == 0
+
+  load(tab, before_sizes_file)
+  tab.type("Name", "Ana")
+  tab.click("Add with this name")
+  expect text_of(tab, ".turn") == "Ana's turn" and tab.count(css(".toast, .alert")) == 0
+  expect tab.is_visible("18 of 24 scoops") and chosen_bucket(tab) == "Big bucket"
+}
+
 test "a file has the moves that the browser couldn't save" {
   tab = open_tab("/")
   tab.set_storage_full(true)
@@ -81,6 +121,8 @@ test "a file that isn't a painter's, or has any damage, is refused and changes n
     concat([file.replace(`"sun"`, `"nonsense"`)]),
     concat([file.replace(`"patch":4`, `"patch":3`)]),
     concat([file.replace(`"number":2`, `"number":1`)]),
+    concat([file.replace(`"patch":4`, `"patch":4,"choice":"tiny"`)]),
+    concat([file.replace(`"fault":"blue"`, `"fault":"blue","size":"small"`)]),
     concat([file.replace(`"Ana"`, `" "`)]),
     concat([file.replace(`"name":"Ana",`, "")]),
   )

@@ -52,8 +52,12 @@ pub view Logbook(owner: Painter, on.start_over) {
     }
   }
 
-  log = history.latest(owner.save.progress.log)
+  progress = owner.save.progress
+  log = history.latest(progress.log)
   totals = history.totals(log)
+
+  // Starting over also gives up the small bucket, which a painter may have with an empty logbook.
+  is_new = log.is_empty() and progress.chosen_size() == :big and progress.round.job.size == :big
 
   <div class="screen">
     <header class="row">
@@ -61,7 +65,7 @@ pub view Logbook(owner: Painter, on.start_over) {
         <h2>"Your logbook"</h2>
         <p>"It keeps the last {log_size} patches that you finish."</p>
       </hgroup>
-      <button class="ghost end" disabled={log.is_empty()} on.click={await ask_to_start_over()}>
+      <button class="ghost end" disabled={is_new} on.click={await ask_to_start_over()}>
         "Start over"
       </button>
     </header>

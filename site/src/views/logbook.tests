@@ -46,6 +46,13 @@ test "starting over asks first, and then erases everything" {
   expect tab.is_visible("Match the sun") and tab.count(css(".today, .slip")) == 0
 }
 
+test "with an empty logbook, only a painter who has chosen or holds the small bucket can start over" {
+  (held, chosen) = (each("Big bucket", "Small bucket"), each("Big bucket", "Small bucket"))
+  tab = open_tab("/")
+  for label in [held, "Add red", chosen, "Logbook"] { tab.click(label) }
+  expect tab.is_disabled("Start over") == (held == "Big bucket" and chosen == "Big bucket")
+}
+
 test "the logbook lists a hundred rounds, though a habit rests on older ones" {
   set_time_limit(120s)
   var progress = Progress()
