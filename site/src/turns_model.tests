@@ -4,6 +4,7 @@ import json
 import random
 import test_tabs { BrowserTab, css, open_tab }
 import ./drill/progress { Move, Progress }
+import ./paint/recipe { BucketSize }
 import ./steps { add_painter, remove, rename, switch_to, text_of }
 
 data Person { serial: Int, name: Text, progress: Progress }
@@ -59,7 +60,7 @@ test "whatever two tabs do, each painter's progress is what it would be on their
     picked = rng.below(model.people.size)
     name = ["Ana", "Ben", "BEN", "Cy"][rng.below(4)]
     holder = model.people.find_where(it => it.name.lower_ascii() == name.lower_ascii())
-    match rng.below(12) {
+    match rng.below(14) {
       0 | 1 => if added < 9 {
         add_painter(tab, name)
         if holder is none {
@@ -88,6 +89,12 @@ test "whatever two tabs do, each painter's progress is what it would be on their
       7 => if own is some(at) and not model.people[at].progress.log.is_empty() {
         for label in ["Logbook", "Start over", "Erase it all"] { tab.click(label) }
         model.people[at].progress = Progress()
+      }
+      8 | 9 => if own is some(at) {
+        (label, size) =
+          [("Big bucket", BucketSize.big), ("Small bucket", BucketSize.small)][rng.below(2)]
+        for clicked in ["Wall", label] { tab.click(clicked) }
+        model.people[at].progress.play(:choose(size))
       }
       else => if own is some(at) {
         paint(tab, edit model.people[at].progress)
