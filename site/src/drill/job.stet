@@ -95,8 +95,14 @@ pub fn Job.poured_into(self, size: BucketSize) -> Job? {
   claim (result is not none) == (@has_room_in(size) and @has_clean_answer())
   claim if result is some(job) { job.has_paint_of(self) and job.size == size }
 
-  is_roomy = @start.total() + @answer.total() + spare_scoops <= size.scoops
-  if is_roomy and @has_clean_answer() { Job { ..self, size } } else { none }
+  if @fault is some(drilled)
+      and overdone_paint(drilled) is some(can)
+      and @answer.scoops_of(can) > 0 {
+    return none
+  }
+
+  if @start.total() + @answer.total() + spare_scoops > size.scoops { return none }
+  Job { ..self, size }
 }
 
 pub spec fn Job.has_paint_of(self, other: Job) -> Bool {
@@ -108,7 +114,7 @@ pub spec fn Job.has_room_in(self, size: BucketSize) -> Bool {
   @start.total() + @answer.total() <= if size == :small { 14 } else { 22 }
 }
 
-pub fn Job.has_clean_answer(self) -> Bool {
+pub spec fn Job.has_clean_answer(self) -> Bool {
   (@fault != some(:blue) or @answer.blue == 0) and (@fault != some(:black) or @answer.black == 0)
 }
 
@@ -117,6 +123,10 @@ pub spec fn suits(target: Target, drilled: Fault, size: BucketSize) -> Bool {
   any start: Recipe {
     is_spoiled(start, target, drilled) and has_answer(start, target, drilled, size)
   }
+}
+
+pub spec fn suits_both_sizes(target: Target, drilled: Fault) -> Bool {
+  suits(target, drilled, :big) and suits(target, drilled, :small)
 }
 
 spec fn has_answer(start: Recipe, target: Target, drilled: Fault, size: BucketSize) -> Bool {
@@ -169,9 +179,7 @@ table overdone_paint(fault: Fault) -> Can? {
 // parts of the target's own recipe, scaled up, so it can miss a rescue that Job.rescue would find.
 // A rescue that fits the small bucket fits the big one too.
 pub fn plainly_suits(target: Target, drilled: Fault) -> Bool {
-  claim if result {
-    every either: BucketSize { suits(target, drilled, either) }
-  }
+  claim if result { suits_both_sizes(target, drilled) }
 
   (scoops, size) = (target.recipe.scoops(), capacity - spare_scoops)
   whole = tally(List.filled_by(size, at => scoops[(2 * at + 1) * scoops.size / (2 * size)]))

@@ -77,7 +77,11 @@ pub spec fn Progress.is_fresh_on(self, wall: Wall) -> Bool {
 }
 
 // The size of the next bucket, which the one in hand may not have.
-pub fn Progress.chosen_size(self) -> BucketSize { @choice else :big }
+pub fn Progress.chosen_size(self) -> BucketSize {
+  claim (result == :small) == (@choice == some(:small))
+
+  @choice else :big
+}
 
 pub fn Progress.motif(self) -> Motif { @wall.mural().patches[@patch].motif }
 
@@ -131,6 +135,14 @@ pub fn Progress.play(edit self, move: Move) {
   // No rescue is dealt whose answer adds the paint that spoiled it, or leaves no scoops to spare.
   claim if @round.job != old @round.job {
     @round.job.has_clean_answer() and @round.job.has_room_in(@round.job.size)
+  }
+
+  // A bucket never holds more than its size.
+  claim @round.mix().total() <= if @round.job.size == :small { 16 } else { 24 }
+
+  // A painter who doesn't choose the small bucket is never handed it.
+  claim if old @choice != some(:small) and old @round.job.size == :big and move != :choose(:small) {
+    @choice != some(:small) and @round.job.size == :big
   }
 
   // Only the painter changes their choice, and every bucket that they're handed has that size.
@@ -354,7 +366,7 @@ fn Progress.find_rescue(
   }
 
   (size, seed) = (@chosen_size(), @rounds_played())
-  proof every_wall_has_every_rescue(wall, drilled, size)
+  proof every_wall_has_every_rescue(wall, drilled)
   line = all_patches.sorted_by(at => @place_in_line(wall, at, would_stay))
   prove every later in 0..line.size {
     every earlier in 0..later {
