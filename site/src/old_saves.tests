@@ -32,6 +32,10 @@ const before_crews: Str = embed "old_saves/before_crews.json"
 pub const before_sizes: Str = embed "old_saves/before_sizes.json"
 pub const before_sizes_file: Str = embed "old_saves/before_sizes_file.json"
 
+// The last page that gave a gray a hue wrote this, after six rounds. The gull's first call was
+// gray.
+const gray_on_the_gull: Str = embed "old_saves/gray_on_the_gull.json"
+
 pub const fixed_saves = [
   blue_rescue,
   seam_left,
@@ -40,6 +44,7 @@ pub const fixed_saves = [
   blue_added_to_blue,
   before_crews,
   before_sizes,
+  gray_on_the_gull,
 ]
 
 fn open_save(save: Str) -> BrowserTab {
@@ -104,6 +109,18 @@ test "an old save keeps a miss on a mural that has come round again" with test_t
 test "an old save keeps a finished wall" with test_tabs {
   expect text_of(open_save(finished_wall), ".finished > *")
     == "The Harbor is finished! | You matched 5 of its 6 patches."
+}
+
+test "a gray in an old save's logbook has no hue to miss" with test_tabs {
+  tab = open_save(gray_on_the_gull)
+  tab.click("Logbook")
+  expect text_of(tab, ".stats dd") == "6 of 6 | 5 | 0"
+  expect text_of(tab, "tbody tr:first-child > *")
+    == "Gull | 6 | Fresh | 5.7 off | Too dull and too light | 0 | Matched on call 2"
+  tab.click("Habits")
+  expect text_of(tab, ".eye h3 span") == "0.5 points | 0.0 points | 0.8 points"
+  expect text_of(tab, ".eye p")
+    == "It was too light in 1 of 6. | It was close every time. | It was too dull in 1 of 6."
 }
 
 test "an old save keeps a rescue that would no longer be dealt" with test_tabs {

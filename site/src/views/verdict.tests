@@ -99,3 +99,46 @@ test "a seam that's left on a matched patch gives the match back, and is logged 
   expect text_of(tab, ".stats dd") == "6 of 7 | 6 | 0"
   expect text_of(tab, "tbody tr:nth-child(2) > :is(:nth-child(2), :last-child)") == "6 | Seam left"
 }
+
+test "a gray on the gull isn't called too blue, when blue is what it lacks" {
+  tab = open_tab("/")
+  for letters in ["yyyyyr", "wwwwwbb", "wwyyyyb", "wwwwwyyyr", "wwwwwwwrrb"] {
+    call(tab, letters)
+    tab.click("Carry on")
+  }
+
+  call(tab, "wwwwwk")
+  expect text_of(tab, ".headline > *")
+    == "Too dull and too light | 5.7 points off. A match is within 2.5."
+  expect text_of(tab, ".reading span") == "Too light · 2.7 | Gray, no hue | Too dull · 5.0"
+  expect pins(tab, "pin")[1] == "left: 50%;"
+  tab.click("Hint")
+  expect text_of(tab, ".hint") == "A match is 1 scoop away. Try blue."
+  call(tab, "b")
+  expect tab.is_visible("It's a match!")
+
+  tab.click("Logbook")
+  expect text_of(tab, "tbody tr:first-child > :nth-child(5)") == "Too dull and too light"
+  tab.click("Habits")
+  expect tab.texts(css(".eye p"))[1] == "It was close every time."
+}
+
+test "a mix is a gray while its strength is under a point, whatever is in it" {
+  tab = open_tab("/")
+  for (letters, headline, points, dullness) in [
+    ("w", "Too light and too dull", "35.2", "17.8"),
+    ("yrrbbb", "Too dark and too dull", "35.6", "18.6"),
+  ] {
+    call(tab, letters)
+    expect text_of(tab, ".headline > *")
+      == "{headline} | {points} points off. A match is within 2.5."
+    expect tab.texts(css(".reading span"))[1..] == ["Gray, no hue", "Too dull · {dullness}"]
+    tab.click("Dump it")
+  }
+
+  call(tab, "bkkkk")
+  expect text_of(tab, ".headline h3") == "Too dark and too dull"
+  tab.click("Dump it")
+  call(tab, "bkkk")
+  expect text_of(tab, ".headline h3") == "Too dark, too dull and too blue"
+}
