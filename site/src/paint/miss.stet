@@ -80,6 +80,10 @@ fn Miss.neighbor(self, direction: F64) -> Hue {
 
 // What's wrong with one part, such as "too dark", or none if it's about right.
 pub fn Miss.complaint(self, part: Part) -> Text? {
+  // A mix with under a point of color is never said to be off in hue.
+  spec is_gray = @mix.a * @mix.a + @mix.b * @mix.b < 10 * 10
+  claim if is_gray and part == :hue { result is none }
+
   points = @points_of(part)
   if points.abs() < noticeable { return none }
   match part {
