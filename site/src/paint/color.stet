@@ -8,6 +8,9 @@ pub const tolerance = 25
 // The page shows distances in points, of which there are 100 from black to white.
 pub const units_per_point = 10.0
 
+// A color with less strength than this, which is one point, is a gray.
+const faintest_color = 10
+
 pub type Lightness = Int where 0 <= it <= 1000
 pub type Tint = Int where -500 <= it <= 500
 
@@ -59,6 +62,9 @@ pub fn Color.matches(self, other: Color) -> Bool {
 
 // How far the color is from a gray of the same lightness.
 pub fn Color.strength(self) -> F64 { F64(@a).hypot(F64(@b)) }
+
+// A gray's angle on the color wheel means nothing.
+pub fn Color.is_gray(self) -> Bool { @a * @a + @b * @b < faintest_color * faintest_color }
 
 // The color's angle on the color wheel, in degrees. Red is near 20, and blue is near 260.
 pub fn Color.hue(self) -> F64 { F64(@b).atan2(F64(@a)).to_degrees().floor_mod(360.0) }

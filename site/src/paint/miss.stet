@@ -47,11 +47,14 @@ pub fn Miss.points_text(self) -> Text {
 
 // How far off one part is, in points. It's positive if the mix is lighter, is stronger, or has gone
 // on round the wheel in the order of Hue. The parts' squares add up to the square of the whole.
+// A gray has no hue to miss, so all of its miss that isn't lightness is dullness.
 pub fn Miss.points_of(self, part: Part) -> F64 {
   (mixed, wanted) = (@mix.strength(), @target.strength())
   units = match part {
     :lightness => F64(@mix.lightness - @target.lightness)
+    :hue if @mix.is_gray() => 0.0
     :hue => 2.0 * (mixed * wanted).sqrt() * (@turn() / 2.0).to_radians().sin()
+    :strength if @mix.is_gray() => -F64(@mix.a - @target.a).hypot(F64(@mix.b - @target.b))
     :strength => mixed - wanted
   }
 
@@ -69,7 +72,7 @@ pub fn Miss.neighbors(self) -> (Hue, Hue) { (@neighbor(-1.0), @neighbor(1.0)) }
 // Of the hues that lie in this direction, the one nearest the mix. The target's own hue is left
 // out, since "too green" says nothing about a green.
 fn Miss.neighbor(self, direction: F64) -> Hue {
-  traveled = max(@turn() * direction, 0.0)
+  traveled = if @mix.is_gray() { 0.0 } else { max(@turn() * direction, 0.0) }
   nearest = Hue.all.min_by(hue => {
     away = ((hue.angle - @target.hue()) * direction).floor_mod(360.0)
     if away < same_hue { 360.0 } else { (away - traveled).abs() }

@@ -7,14 +7,13 @@ const reach = 10.0
 
 // Each of the `earlier` calls leaves a small mark, which shows whether the painter is closing in.
 pub view Gauge(part: Part, miss: Miss, earlier: [Miss]) {
-  remark = capitalized(miss.complaint(part) else "close")
   (low, high) = ends(part, miss)
   (left, right) = (part.shift(miss.target, -reach).rgb(), part.shift(miss.target, reach).rgb())
 
   <div class="gauge" data-part={part.name}>
     <p class="reading">
       <b>{part.label}</b>
-      <span>"{remark} · {miss.points_of(part).abs().to_fixed(1)}"</span>
+      <span>{reading(part, miss)}</span>
     </p>
     <div
       class="track"
@@ -27,6 +26,12 @@ pub view Gauge(part: Part, miss: Miss, earlier: [Miss]) {
     </div>
     <p class="ends" aria-hidden="true"><span>{low}</span><span>{high}</span></p>
   </div>
+}
+
+fn reading(part: Part, miss: Miss) -> Text {
+  if part == :hue and miss.mix.is_gray() { return "Gray, no hue" }
+  remark = capitalized(miss.complaint(part) else "close")
+  "{remark} · {miss.points_of(part).abs().to_fixed(1)}"
 }
 
 fn percent_along(part: Part, miss: Miss) -> Int {
