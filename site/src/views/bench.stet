@@ -9,6 +9,7 @@ import ../paint/pigment { Can }
 import ../painter { play }
 import ./bucket { Bucket }
 import ./size_picker { SizePicker }
+import ./verdict { BriefVerdict }
 
 pub view Bench(progress: Progress) {
   round = progress.round
@@ -19,7 +20,9 @@ pub view Bench(progress: Progress) {
     tabindex="-1"
     style.background-color="{bench.rgb()}"
   >
-    <Bucket round={round}/>
+    <Bucket round={round}>
+      if round.stage == :missed { <BriefVerdict round={round}/> }
+    </Bucket>
     if not round.is_over() { <Controls round={round}/> }
     <SizePicker progress={progress}/>
   </section>

@@ -30,6 +30,13 @@ output {
   60% { opacity: 0.6; }
 }
 
+/* The bucket makes way for what's beside it, but keeps its height, so that the cans stay put. */
 @media (width < 56rem) {
-  .bucket { width: 11.5rem; }
+  .stand {
+    display: grid;
+    grid-template-columns: 1fr minmax(0, 11.5rem) 1fr;
+    align-items: center;
+  }
+
+  .bucket { grid-column: 2; height: calc(11.5rem * 216 / 300); }
 }

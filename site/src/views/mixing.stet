@@ -25,7 +25,7 @@ pub view Mixing(progress: Progress, on.carry_on) {
       <Bench progress={progress}/>
       if round.is_over() { <Review round={round}/> } else { <Noticed log={progress.log}/> }
     </div>
-    <section class="notes sheet" aria-label="Notes" aria-live="polite">
+    <section id="notes" class="notes sheet" aria-label="Notes" aria-live="polite">
       if round.calls().is_empty() {
         <Briefing progress={progress}/>
       } else {

@@ -22,6 +22,14 @@ footer:empty { display: none; }
 .give-up { display: flex; align-items: center; gap: 0.5rem; margin-inline-start: auto; }
 .diagnosis { font-weight: 600; }
 
+.brief { display: none; min-width: min-content; justify-items: start; gap: 0.4rem; }
+.brief p { margin: 0; font-weight: 700; line-height: 1.25; }
+.brief button { padding-inline: 0.5rem; white-space: nowrap; }
+
+@media (width < 56rem) {
+  .brief { display: grid; }
+}
+
 @media (width < 30rem) {
   header button { flex: 1; }
 }

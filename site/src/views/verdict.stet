@@ -39,7 +39,7 @@ pub view Verdict(progress: Progress, on.carry_on) {
   </div>
 
   // This takes the focus when one of its buttons goes, so that Tab goes on from here.
-  <footer tabindex="-1">
+  <footer id="advice" tabindex="-1">
     if round.stage != :mixing {
       for shown in faults_in(called, target) { <p class="diagnosis">{diagnosis(shown)}</p> }
     }
@@ -63,6 +63,23 @@ pub view Verdict(progress: Progress, on.carry_on) {
       </p>
     }
   </footer>
+}
+
+// A phone has the verdict below its edge, so this repeats a miss's headline beside the bucket.
+pub view BriefVerdict(round: Round) {
+  fn go_to_verdict() {
+    Window.scroll_into_view("notes")
+    Window.focus("advice")
+  }
+
+  <div class="brief">
+    // A screen reader has already heard it from the notes.
+    <p aria-hidden="true">{headline(round, round.job.target.miss(round.mix()))}</p>
+    <button class="small" on.click={go_to_verdict()}>
+      "Gauges and Hint"
+      <Icon name={icons.arrow_down}/>
+    </button>
+  </div>
 }
 
 fn headline(round: Round, latest: Miss) -> Text {
