@@ -1,6 +1,7 @@
 // What painters are told when the browser won't save their moves.
-import test_tabs { BrowserTab, css, open_tab }
-import ./steps { add_painter, scoop, switch_to, text_of }
+import random
+import test_tabs { BrowserTab, css, in_row, open_tab }
+import ./steps { add_painter, remove, rename, saved_text, scoop, switch_to, text_of }
 
 with test_tabs
 
@@ -41,4 +42,73 @@ test "each painter is warned by name, once, until a save of theirs has worked" {
   tab.reload()
   switch_to(tab, "Painter 1")
   expect text_of(tab, ".can .count") == "3 | 1" and tab.is_visible("4 of 24 scoops")
+}
+
+// What one tab has told one painter since their progress was last saved.
+type Told = nothing | showing | dismissed
+
+test "whatever two tabs do, just the painters whose moves were refused are warned, each once" {
+  set_time_limit(120s)
+  var rng = random.new(each(1..=8))
+  (tabs, names) = ([open_tab("/"), open_tab("/")], ["Ben", "Cy", "Painter 1"])
+  for name in names[..2] { add_painter(tabs[0], name) }
+  var turns = [1, 2], told = [[Told.nothing; 3]; 2], is_full = false
+  for _ in 0..60 {
+    side = rng.below(2)
+    (tab, own, picked) = (tabs[side], turns[side], rng.below(3))
+    match rng.below(8) {
+      0 => {
+        is_full = picked > 0
+        for each_tab in tabs { each_tab.set_storage_full(is_full) }
+      }
+      1 | 2 => {
+        switch_to(tab, names[picked])
+        turns[side] = picked
+      }
+      3 => if told[side][picked] == :showing {
+        tab.click(in_row(warning_for(names[picked]), "OK"))
+        told[side][picked] = :dismissed
+      }
+      else => {
+        scoop(tab, "y")
+        if not is_full {
+          for edit by_tab in told { by_tab[own] = :nothing }
+        } else if told[side][own] == :nothing {
+          told[side][own] = :showing
+        }
+      }
+    }
+
+    for at, each_tab in tabs {
+      warned = [0, 1, 2].filter(painter => told[at][painter] == :showing)
+      expect warnings(each_tab) == warned.map(painter => warning_for(names[painter]))
+    }
+  }
+}
+
+test "a save that the tab didn't hear of still counts as one that worked" {
+  tab = open_tab("/")
+  scoop(tab, "y")
+  one_yellow = saved_text(tab)
+  scoop(tab, "r")
+  tab.set_storage_full(true)
+  scoop(tab, "w")
+  if each(false, true) { tab.click("OK") }
+  tab.store(:local, "progress", one_yellow, is_heard: false)
+  scoop(tab, "w")
+  expect warnings(tab) == [warning_for("Painter 1")]
+}
+
+test "a warning follows its painter's name, and goes with them" {
+  tab = open_tab("/")
+  add_painter(tab, "Ben")
+  tab.set_storage_full(true)
+  scoop(tab, "y")
+  is_dismissed = each(false, true)
+  if is_dismissed { tab.click("OK") }
+  tab.set_storage_full(false)
+  rename(tab, "Ben", "Benny")
+  expect warnings(tab) == if is_dismissed { [] } else { [warning_for("Benny")] }
+  remove(tab, "Benny")
+  expect warnings(tab).is_empty()
 }
