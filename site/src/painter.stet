@@ -1,5 +1,6 @@
 // The page's state, which is the crew and this tab's turn. Each change is saved in the browser at
 // once. The views read it, and change it only by the functions here.
+import json
 import storage
 import widgets/toasts
 import ./crew/backup { Backup }
@@ -8,7 +9,7 @@ import ./crew/device
 import ./crew/id { Id }
 import ./crew/refusal { Refusal }
 import ./drill/progress { Move, Progress }
-import ./views/warning { warning }
+import ./views/warning { unsaved_warning, warning }
 
 pub var everyone = Crew(device.read_all())
 
@@ -37,11 +38,24 @@ task warn_of_damage {
   toasts.show(text, kind: :error, duration: 0s)
 }
 
-task warn_of_unsaved_moves {
-  run while @everyone.painters.any(painter => painter.save.is_unsaved)
+// The warning shows until it's dismissed or the painter is saved, and follows a change of name.
+action warn_of_unsaved_moves(id: Id) {
+  restart if running for id
 
-  text = "Your changes couldn't be saved on this device."
-  _ = await toasts.show_with_button(text, "OK", kind: :error, duration: 0s)
+  while unsaved_warning(@everyone, id) is some(text) {
+    is_dismissed = await race(
+      () => {
+        _ = await toasts.show_with_button(text, "OK", kind: :error, duration: 0s)
+        true
+      },
+      () => {
+        await until unsaved_warning(@everyone, id) != text
+        false
+      },
+    )
+
+    if is_dismissed { return }
+  }
 }
 
 pub fn play(move: Move) {
@@ -64,7 +78,14 @@ pub fn start_over(id: Id) {
 }
 
 fn keep(painter: Painter, progress: Progress) {
-  @everyone.set_save(painter.id, device.write_progress(painter.id, painter.save, progress))
+  // The browser takes the progress or its painter is warned, unless their last was refused too.
+  claim Storage.set(:local, painter.id.key(:progress), json.encode(progress)) returned true
+    or warn_of_unsaved_moves(painter.id) called
+    or painter.save.is_unsaved
+
+  save = device.write_progress(painter.id, painter.save, progress)
+  @everyone.set_save(painter.id, save)
+  if save.is_unsaved and not painter.save.is_unsaved { warn_of_unsaved_moves(painter.id) }
   if painter.naming != :saved and device.write_name(painter.id, painter.name) { catch_up() }
 }
 

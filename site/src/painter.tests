@@ -38,7 +38,8 @@ test "the drill goes on when nothing more can be saved" {
   tab.set_storage_full(true)
   call(tab, "yyyyr")
   expect tab.is_visible("It's a match!")
-  expect tab.count(css(".toast"), showing: "Your changes couldn't be saved on this device.") == 1
+  expect tab.count(css(".toast"), showing: "Painter 1's moves couldn't be saved on this device.")
+    == 1
 
   tab.set_storage_full(false)
   tab.click("Carry on")

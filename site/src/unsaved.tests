@@ -1,6 +1,6 @@
 // What painters are told when the browser won't save their moves.
 import random
-import test_tabs { BrowserTab, css, in_row, open_tab }
+import test_tabs { BrowserTab, css, open_tab }
 import ./steps { add_painter, remove, rename, saved_text, scoop, switch_to, text_of }
 
 with test_tabs
@@ -44,6 +44,12 @@ test "each painter is warned by name, once, until a save of theirs has worked" {
   expect text_of(tab, ".can .count") == "3 | 1" and tab.is_visible("4 of 24 scoops")
 }
 
+fn dismiss(tab: BrowserTab, name: Str) {
+  at = tab.texts(css(".toast")).find_where(text => text.starts_with(warning_for(name)))
+    else panic("that painter has no warning")
+  tab.click(css(".toast:nth-child({at + 1} of .toast) .toast-dismiss"))
+}
+
 // What one tab has told one painter since their progress was last saved.
 type Told = nothing | showing | dismissed
 
@@ -66,7 +72,7 @@ test "whatever two tabs do, just the painters whose moves were refused are warne
         turns[side] = picked
       }
       3 => if told[side][picked] == :showing {
-        tab.click(in_row(warning_for(names[picked]), "OK"))
+        dismiss(tab, names[picked])
         told[side][picked] = :dismissed
       }
       else => {

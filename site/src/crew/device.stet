@@ -19,6 +19,10 @@ pub fn write_progress(id: Id, before: Save, progress: Progress) -> Save {
   claim before Storage.set(_, written, _) { id.has_key(written) }
   claim result.progress == progress
 
+  // It counts as saved just if the browser took it.
+  claim result.is_unsaved
+    == not Storage.set(:local, id.key(:progress), json.encode(progress)) returned true
+
   key = id.key(:progress)
   if before.text is some(earlier) {
     if before.damage is not none { _ = Storage.set(:local, "{key}.unread", earlier) }

@@ -1,5 +1,6 @@
-// What a painter is told about their damaged save.
-import ../crew/crew { Painter }
+// What a painter is told about a save that's damaged, or that the browser refused.
+import ../crew/crew { Crew, Painter }
+import ../crew/id { Id }
 import ../crew/save { Damage }
 import ../drill/salvage { Loss }
 import ./words { capitalized, listed }
@@ -14,6 +15,13 @@ pub fn warning(painter: Painter) -> Text? {
 
   if painter.save.damage is some(damage) { sentences.push(about_progress(painter.name, damage)) }
   if sentences.is_empty() { none } else { sentences.join(" ") }
+}
+
+// It's none unless that painter has moves that aren't saved.
+pub fn unsaved_warning(crew: Crew, id: Id) -> Text? {
+  painter = try crew.find(id)
+  if not painter.save.is_unsaved { return none }
+  "{painter.name}'s moves couldn't be saved on this device. They can save to a file from Crew."
 }
 
 fn about_progress(name: Str, damage: Damage) -> Text {
