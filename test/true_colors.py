@@ -7,6 +7,7 @@ import base64
 import functools
 import http.server
 import json
+import math
 import os
 import shutil
 import signal
@@ -26,11 +27,14 @@ def media(scheme, forced="none"):
 # Each mode has its media features, and whether the browser forces dark.
 MODES = {
     "ordinary": (media("light"), False),
-    "forced dark": (media("light"), True),
+    "forced dark on a light device": (media("light"), True),
     "forced dark on a dark device": (media("dark"), True),
     "dark high contrast": (media("dark", "active"), False),
     "light high contrast": (media("light", "active"), False),
 }
+
+# A gradient is dithered, so its pixels may differ by this much when it has moved.
+DITHER = 2
 
 
 class Browser:
@@ -88,6 +92,9 @@ class Browser:
         self.send("Emulation.setDeviceMetricsOverride",
                   width=width, height=height, deviceScaleFactor=1, mobile=False)
 
+    def show_whole_page(self):
+        self.resize(*self.run("() => [innerWidth, document.body.scrollHeight + 100]"))
+
     def click(self, *labels):
         for label in labels:
             self.run("""label => [...document.querySelectorAll('button')]
@@ -121,40 +128,92 @@ def pixels_of(png):
 
 # For each element that shows, some points well inside it. They miss the mark in a scale's middle.
 SPOTS = """selector => [...document.querySelectorAll(selector)].map(element => {
-  const box = element.getBoundingClientRect(), points = [];
+  const box = element.getBoundingClientRect(), points = {};
   const shares = [0.02, 0.15, 0.3, 0.45, 0.55, 0.7, 0.85, 0.98], near = [-2, 0, 2];
   for (const across of shares) for (const down of shares) {
     const [x, y] = [box.x + box.width * across, box.y + box.height * down].map(Math.floor);
     if (near.every(dx => near.every(dy => document.elementFromPoint(x + dx, y + dy) == element)))
-      points.push([x, y]);
+      points[[across, down]] = [x, y];
   }
   return {name: element.cloneNode().outerHTML.slice(0, 120), points};
-}).filter(spot => spot.points.length)"""
+}).filter(spot => Object.keys(spot.points).length)"""
 
 
-def recolored(browser, paints):
-    """Lists the paint that differs from the ordinary page's. `paints` has each selector's count."""
-    ordinary, spots = browser.picture("ordinary"), []
-    for selector, count in paints.items():
-        found = browser.run(SPOTS, selector)
+# The box round each line of text that shows.
+LINES = """() => [...document.querySelectorAll('body *')].flatMap(element => [...element.childNodes]
+  .filter(node => node.nodeType == Node.TEXT_NODE && /\\w\\w|\\d/.test(node.data))
+  .flatMap(node => {
+    const range = document.createRange();
+    range.selectNode(node);
+    return [...range.getClientRects()].filter(box =>
+      document.elementFromPoint(box.x + box.width / 2, box.y + box.height / 2) == element
+    ).map(box => ({text: node.data, box: [box.left, box.top, box.right, box.bottom].map(Math.round)}));
+  }))"""
+
+# The page works out the color of all paint as it runs, so that's never in a style sheet.
+ALL_PAINT = '[fill^="#"], [stroke^="#"], [style*=rgb]'
+
+
+@functools.cache
+def luminance(color):
+    light = [part / 3294.6 if part <= 10 else ((part / 255 + 0.055) / 1.055) ** 2.4 for part in color]
+    return 0.2126 * light[0] + 0.7152 * light[1] + 0.0722 * light[2]
+
+
+def contrast(picture, box):
+    left, top, right, bottom = box
+    seen = [luminance(picture(x, y)) for x in range(left, right) for y in range(top + 2, bottom - 2)]
+    return (max(seen) + 0.05) / (min(seen) + 0.05)
+
+
+def faults_on_screen(browser, counts):
+    """Lists the paint that's recolored and the text that's faint. `counts` says what has to show."""
+    browser.show_whole_page()
+    ordinary = browser.picture("ordinary")
+    for selector, count in counts.items():
+        found = browser.run(SPOTS, f":is({selector}):is({ALL_PAINT})")
         assert len(found) == count, f"{len(found)} of {selector} show, and not {count}"
-        spots += found
 
-    faults = []
+    # Text needs WCAG's contrast, unless it's faded on the ordinary page, as a disabled button's is.
+    faded = {line["text"] for line in browser.run(LINES) if contrast(ordinary, line["box"]) < 4.5}
+    spots, faults = browser.run(SPOTS, ALL_PAINT), []
     for mode in list(MODES)[1:]:
         seen = browser.picture(mode)
-        for spot in spots:
-            changes = [(ordinary(*at), seen(*at)) for at in spot["points"] if ordinary(*at) != seen(*at)]
-            if changes:
-                faults.append(f"{mode}: {changes[0][0]} is {changes[0][1]} in {spot['name']}")
+
+        # High contrast gives buttons borders, which moves things, so each point is found afresh.
+        for spot, moved in zip(spots, browser.run(SPOTS, ALL_PAINT), strict=True):
+            pairs = [(ordinary(*at), seen(*moved["points"][key]))
+                     for key, at in spot["points"].items() if key in moved["points"]]
+            assert pairs, f"{mode}: can't find {spot['name']}"
+            faults += [f"{mode}: {true} is {drawn} in {spot['name']}"
+                       for true, drawn in pairs if math.dist(true, drawn) > DITHER][:1]
+
+        for line in browser.run(LINES):
+            ratio = contrast(seen, line["box"])
+            if ratio < (1.5 if line["text"] in faded else 4.5):
+                faults.append(f"{mode}: {line['text']!r} has a contrast of {ratio:.1f}")
     return faults
 
 
 def check(browser):
-    browser.click("Add white", "Add white", "Add red", "Add blue", "Add black", "It matches")
-    faults = recolored(browser, {".can ellipse[fill]": 5, ".slots .filled": 5, ".track": 3, ".bench": 1})
-    browser.click("Leave the seam")
-    return faults + recolored(browser, {".scoops i": 11})
+    bench = {".can ellipse": 5, ".slots .filled": 5, ".paint": 1, ".track": 3, ".bench": 1}
+    browser.click("Add white", "Add white", "Add red", "Add blue", "Add black", "It matches", "Gray card")
+    faults = faults_on_screen(browser, {**bench, ".gray-card": 1, ".today": 1, ".notes rect": 2})
+    browser.resize(320, 568)
+    faults += faults_on_screen(browser, bench)
+    browser.resize(1280, 900)
+    for labels, counts in [
+        (["Leave the seam"], {".scoops i": 11, ".trail circle": 5}),
+        (["Habits"], {".fault rect": 9, ".fault circle": 2}),
+        (["Logbook"], {"tbody rect": 2}),
+        (["Crew"], {}),
+        (["Wall", "Carry on"], {".paint": 0}),
+        # The whale's scales run to pale colors, which a browser is likelier to darken.
+        (["Add white", "Small bucket", "It matches"], {".track": 3}),
+    ]:
+        browser.click(*labels)
+        faults += faults_on_screen(browser, counts)
+    return faults
 
 
 class Site(http.server.SimpleHTTPRequestHandler):
