@@ -65,8 +65,8 @@ view CanButton(can: Can, scoops: Int, is_open: Bool) {
         fill="{paint}"
       />
     </svg>
-    {can.label}
-    <span class="key" aria-hidden="true"><KeyCaps keys={key_for(can)}/></span>
+    <span class="ink">{can.label}</span>
+    <span class="key ink" aria-hidden="true"><KeyCaps keys={key_for(can)}/></span>
     if scoops > 0 { <span class="count">"{scoops}"</span> }
   </button>
 }

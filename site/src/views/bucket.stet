@@ -39,12 +39,12 @@ pub view Bucket(round: Round, children: view()) {
     <div class="slots" aria-hidden="true">
       for at in 0..@capacity {
         if @scoops.get(at) is some(can) {
-          <i class="filled" style.background-color="{can.color().rgb()}"></i>
+          <i class="filled swatch" style.color="{can.color().rgb()}"></i>
         } else {
           <i></i>
         }
       }
     </div>
-    <output>"{@mix.total()} of {@capacity} scoops"</output>
+    <output class="ink">"{@mix.total()} of {@capacity} scoops"</output>
   </div>
 }

@@ -17,7 +17,7 @@ pub view Gauge(part: Part, miss: Miss, earlier: [Miss]) {
     </p>
     <div
       class="track"
-      style.background-image="linear-gradient(90deg, {left}, {miss.target.rgb()}, {right})"
+      style.border-image-source="linear-gradient(90deg, {left}, {miss.target.rgb()}, {right})"
     >
       for at, before in earlier key at {
         <i class="earlier" style.left="{percent_along(part, before)}%"></i>

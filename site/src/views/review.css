@@ -8,6 +8,7 @@ dd { margin: 0; }
 
 .scoops i {
   height: 1.1rem;
-  border-radius: 3px;
-  box-shadow: inset 0 0 0 1px rgb(128 128 128 / 0.5);
+  border-radius: 2px;
+  outline: 1px solid rgb(128 128 128 / 0.5);
+  outline-offset: -1px;
 }

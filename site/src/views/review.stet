@@ -30,7 +30,9 @@ view Scoops(label: Str, recipe: Recipe) {
       {recipe.cans().map(can => "{recipe.scoops_of(can)} {can.name}").join(", ")}
     </dd>
     <dd class="scoops" aria-hidden="true">
-      for at, can in recipe.scoops() key at { <i style.background-color="{can.color().rgb()}"></i> }
+      for at, can in recipe.scoops() key at {
+        <i class="swatch" style.color="{can.color().rgb()}"></i>
+      }
     </dd>
   </div>
 }

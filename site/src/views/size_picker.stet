@@ -11,11 +11,11 @@ pub view SizePicker(progress: Progress) {
     <div class="segmented" role="group" aria-label="Bucket size">
       for size in BucketSize.all {
         <button aria-pressed={size == chosen} on.click={play(:choose(size))}>
-          "{capitalized(size.name)} bucket"
+          <span class.ink={size != chosen}>"{capitalized(size.name)} bucket"</span>
         </button>
       }
     </div>
-    <p role="status">
+    <p class="ink" role="status">
       if chosen != progress.round.job.size { "The change comes with the next bucket." }
     </p>
   </div>
