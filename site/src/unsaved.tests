@@ -1,7 +1,9 @@
 // What painters are told when the browser won't save their moves.
 import random
 import test_tabs { BrowserTab, css, open_tab }
-import ./steps { add_painter, remove, rename, saved_text, scoop, switch_to, text_of }
+import ./steps {
+  add_painter, all_stored, call, remove, rename, saved_text, scoop, switch_to, text_of,
+}
 
 with test_tabs
 
@@ -117,4 +119,36 @@ test "a warning follows its painter's name, and goes with them" {
   expect warnings(tab) == if is_dismissed { [] } else { [warning_for("Benny")] }
   remove(tab, "Benny")
   expect warnings(tab).is_empty()
+}
+
+// How many characters of keys and values Chromium keeps for a site.
+const quota = 5 * 1024 * 1024
+
+// Fills the storage for real, so that a shorter text still fits in a longer one's place.
+fn leave_room(tab: BrowserTab, room: Int) {
+  var used = "filler".size
+  for key, text in all_stored(tab) { used += key.size + (text?.size else 0) }
+  tab.store(:local, "filler", "x".repeat(quota - used - room))
+}
+
+fn free_storage(tab: BrowserTab) { tab.store(:local, "filler", none) }
+
+fn cut_off(text: Str) -> Text { text[..text.size - 5] }
+
+test "a damaged save stays in its place until there's room for its copy" {
+  tab = open_tab("/")
+  call(tab, "yyyyyr")
+  damaged = cut_off(saved_text(tab))
+  tab.store(:local, "progress", damaged)
+  leave_room(tab, 0)
+  tab.reload()
+  scoop(tab, "y")
+  expect tab.is_visible("1 of 24 scoops") and saved_text(tab) == damaged
+  expect warnings(tab) == [warning_for("Painter 1")]
+
+  free_storage(tab)
+  scoop(tab, "y")
+  expect tab.stored(:local, "progress.unread") == damaged and warnings(tab).is_empty()
+  tab.reload()
+  expect text_of(tab, `[aria-label="Add yellow"] .count`) == "2" and tab.count(css(".toast")) == 0
 }
