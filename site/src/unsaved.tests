@@ -1,6 +1,8 @@
 // What painters are told when the browser won't save their moves.
+import json
 import random
 import test_tabs { BrowserTab, css, open_tab }
+import ./drill/progress { Progress }
 import ./steps {
   add_painter, all_stored, call, remove, rename, saved_text, scoop, switch_to, text_of,
 }
@@ -151,4 +153,54 @@ test "a damaged save stays in its place until there's room for its copy" {
   expect tab.stored(:local, "progress.unread") == damaged and warnings(tab).is_empty()
   tab.reload()
   expect text_of(tab, `[aria-label="Add yellow"] .count`) == "2" and tab.count(css(".toast")) == 0
+}
+
+test "however much room is left, no move loses a damaged save, and none goes unsaved in silence" {
+  set_time_limit(120s)
+  tab = open_tab("/")
+  call(tab, "yyyyyr")
+  tab.click("Carry on")
+  sound = saved_text(tab)
+  damaged = each(cut_off(sound), sound.replace(`"sun"`, `"nonsense"`), "[]")
+  copy_size = "progress.unread".size + damaged.size
+  for room in [0, copy_size - 1, copy_size, copy_size + 2000] {
+    // A tab that has read the sound save goes on from it, and one that's reloaded doesn't.
+    for is_reloaded in [false, true] {
+      tab.store(:local, "progress", sound)
+      tab.reload()
+      tab.store(:local, "progress", damaged)
+      leave_room(tab, room)
+      if is_reloaded { tab.reload() }
+      tab.press("r")
+      is_copied = tab.stored(:local, "progress.unread") == damaged
+      is_replaced = saved_text(tab) != damaged
+      expect is_copied == (room >= copy_size) and (is_copied or not is_replaced)
+      expect warnings(tab) == if is_replaced { [] } else { [warning_for("Painter 1")] }
+
+      free_storage(tab)
+      tab.press("b")
+      expect tab.stored(:local, "progress.unread") == damaged and warnings(tab).is_empty()
+      expect saved_text(tab).contains(`"added":["red","blue"]`)
+      tab.store(:local, "progress.unread", none)
+    }
+  }
+}
+
+test "starting over and removing a painter need no room for a damaged save's copy" {
+  tab = open_tab("/")
+  call(tab, "yyyyyr")
+  add_painter(tab, "Ben")
+  switch_to(tab, "Painter 1")
+  tab.store(:local, "progress", cut_off(saved_text(tab)))
+  tab.click("Dismiss")
+  leave_room(tab, 0)
+  if each(false, true) {
+    remove(tab, "Painter 1")
+    expect tab.stored(:local, "progress") is none
+  } else {
+    for label in ["Logbook", "Start over", "Erase it all"] { tab.click(label) }
+    expect saved_text(tab) == json.encode(Progress())
+  }
+
+  expect warnings(tab).is_empty() and tab.stored(:local, "progress.unread") is none
 }

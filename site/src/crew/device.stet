@@ -23,6 +23,14 @@ pub fn write_progress(id: Id, before: Save, progress: Progress) -> Save {
   claim result.is_unsaved
     == not Storage.set(:local, id.key(:progress), json.encode(progress)) returned true
 
+  // A damaged text is never written over until the browser has taken a copy of it.
+  claim before Storage.set(_, written, _) {
+    written != id.key(:progress)
+      or before.damage is none
+      or before.text is none
+      or Storage.set(:local, "{written}.unread", before.text) returned true
+  }
+
   key = id.key(:progress)
   if before.text is some(earlier) {
     if before.damage is not none { _ = Storage.set(:local, "{key}.unread", earlier) }
