@@ -59,7 +59,10 @@ action warn_of_unsaved_moves(id: Id) {
 }
 
 pub fn play(move: Move) {
-  claim before device.write_progress(id, _, _) { old @turn == id }
+  claim before device.write_progress(id, _, _, is_starting_over) {
+    old @turn == id and not is_starting_over
+  }
+
   claim before Crew.set_save(_, id, _) { old @turn == id }
 
   catch_up()
@@ -70,20 +73,21 @@ pub fn play(move: Move) {
 }
 
 pub fn start_over(id: Id) {
-  claim before device.write_progress(written, _, _) { written == id }
+  claim before device.write_progress(written, _, _, _) { written == id }
   claim before Crew.set_save(_, changed, _) { changed == id }
 
   catch_up()
-  if @everyone.find(id) is some(painter) { keep(painter, Progress()) }
+  if @everyone.find(id) is some(painter) { keep(painter, Progress(), is_starting_over: true) }
 }
 
-fn keep(painter: Painter, progress: Progress) {
+fn keep(painter: Painter, progress: Progress, is_starting_over: Bool = false) {
   // The browser takes the progress or its painter is warned, unless their last was refused too.
   claim Storage.set(:local, painter.id.key(:progress), json.encode(progress)) returned true
     or warn_of_unsaved_moves(painter.id) called
     or painter.save.is_unsaved
 
-  save = device.write_progress(painter.id, painter.save, progress)
+  save =
+    device.write_progress(painter.id, painter.save, progress, is_starting_over: is_starting_over)
   @everyone.set_save(painter.id, save)
   if save.is_unsaved and not painter.save.is_unsaved { warn_of_unsaved_moves(painter.id) }
   if painter.naming != :saved and device.write_name(painter.id, painter.name) { catch_up() }

@@ -14,8 +14,9 @@ pub fn read_all() -> List<Stored> {
   })
 }
 
-// Stores a painter's progress in place of `before`, and returns what the tab then knows.
-pub fn write_progress(id: Id, before: Save, progress: Progress) -> Save {
+// Stores a painter's progress in place of `before`, and returns what the tab then knows. A
+// painter who `is_starting_over` has agreed to lose what's there.
+pub fn write_progress(id: Id, before: Save, progress: Progress, is_starting_over: Bool = false) -> Save {
   claim before Storage.set(_, written, _) { id.has_key(written) }
   claim result.progress == progress
 
@@ -23,9 +24,10 @@ pub fn write_progress(id: Id, before: Save, progress: Progress) -> Save {
   claim result.is_unsaved
     == not Storage.set(:local, id.key(:progress), json.encode(progress)) returned true
 
-  // A damaged text is never written over until the browser has taken a copy of it.
+  // No move writes over a damaged text until the browser has taken a copy of it.
   claim before Storage.set(_, written, _) {
     written != id.key(:progress)
+      or is_starting_over
       or before.damage is none
       or before.text is none
       or Storage.set(:local, "{written}.unread", before.text) returned true
@@ -33,7 +35,11 @@ pub fn write_progress(id: Id, before: Save, progress: Progress) -> Save {
 
   key = id.key(:progress)
   if before.text is some(earlier) {
-    if before.damage is not none { _ = Storage.set(:local, "{key}.unread", earlier) }
+    if before.damage is not none {
+      is_copied = Storage.set(:local, "{key}.unread", earlier)
+      if not (is_copied or is_starting_over) { return before.refused(progress) }
+    }
+
     if before.is_foreign { _ = Storage.set(:local, "{key}.replaced", earlier) }
   }
 
@@ -41,7 +47,7 @@ pub fn write_progress(id: Id, before: Save, progress: Progress) -> Save {
   if Storage.set(:local, key, text) {
     Save { progress, text, is_trusted: true }
   } else {
-    Save { ..before, progress, is_trusted: true, is_unsaved: true }
+    before.refused(progress)
   }
 }
 

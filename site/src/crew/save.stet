@@ -16,11 +16,16 @@ pub data Save {
   // Whether the progress came from a sound text or from a move, and not from a fresh start or a
   // salvage.
   is_trusted: Bool = false,
-  // Whether the browser refused to store the latest move.
+  // Whether the latest move couldn't be stored.
   is_unsaved: Bool = false,
 }
 
 pub fn Save.new() -> Save { Save { progress: Progress() } }
+
+// The save, when this progress couldn't be stored. The browser still holds what it did.
+pub fn Save.refused(self, progress: Progress) -> Save {
+  Save { ..self, progress, is_trusted: true, is_unsaved: true }
+}
 
 // The save, now that the browser holds this text. A tab that has had good progress goes on from
 // that, and not from what's left of a damaged text.
