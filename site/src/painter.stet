@@ -18,6 +18,9 @@ pub var turn: Id? = opening_turn()
 
 pub live current = if @turn is some(id) { @everyone.find(id) } else { none }
 
+// The painters whose moves have just stopped being saved, until their warnings begin.
+var unwarned = List<Id>()
+
 live other_tabs = storage.watch("", on.outside_change: catch_up())
 
 fn opening_turn() -> Id {
@@ -36,6 +39,13 @@ task warn_of_damage {
   run while @current is some(painter) and warning(painter) is some(text)
 
   toasts.show(text, kind: :error, duration: 0s)
+}
+
+// This isn't done by the move itself, since showing a toast may run other code in the middle of it.
+task begin_warnings {
+  run while not @unwarned.is_empty()
+
+  while @unwarned.pop() is some(id) { warn_of_unsaved_moves(id) }
 }
 
 // The warning shows until it's dismissed or the painter is saved, and follows a change of name.
@@ -81,15 +91,15 @@ pub fn start_over(id: Id) {
 }
 
 fn keep(painter: Painter, progress: Progress, is_starting_over: Bool = false) {
-  // The browser takes the progress or its painter is warned, unless their last was refused too.
+  // The browser takes the progress or a warning is due, unless the painter's last was refused too.
   claim Storage.set(:local, painter.id.key(:progress), json.encode(progress)) returned true
-    or warn_of_unsaved_moves(painter.id) called
+    or @unwarned.has(painter.id)
     or painter.save.is_unsaved
 
   save =
     device.write_progress(painter.id, painter.save, progress, is_starting_over: is_starting_over)
   @everyone.set_save(painter.id, save)
-  if save.is_unsaved and not painter.save.is_unsaved { warn_of_unsaved_moves(painter.id) }
+  if save.is_unsaved and not painter.save.is_unsaved { @unwarned.push(painter.id) }
   if painter.naming != :saved and device.write_name(painter.id, painter.name) { catch_up() }
 }
 
