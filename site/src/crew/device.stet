@@ -16,7 +16,12 @@ pub fn read_all() -> List<Stored> {
 
 // Stores a painter's progress in place of `before`, and returns what the tab then knows. A
 // painter who `is_starting_over` has agreed to lose what's there.
-pub fn write_progress(id: Id, before: Save, progress: Progress, is_starting_over: Bool = false) -> Save {
+pub fn write_progress(
+  id: Id,
+  before: Save,
+  progress: Progress,
+  is_starting_over: Bool = false,
+) -> Save {
   claim before Storage.set(_, written, _) { id.has_key(written) }
   claim result.progress == progress
 
