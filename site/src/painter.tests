@@ -366,3 +366,57 @@ test "however wild Ana's save is, the page opens for Ben and lists them both" {
     expect listed[0].starts_with("Ana |") and listed[1..] == ["Ben | No habit | 2 of 2 | 1 | 2"]
   }
 }
+
+test "a painter whose name and progress are both damaged gets one warning" {
+  tab = open_tab("/")
+  call(tab, "yyyyyr")
+  tab.click("Carry on")
+  tab.store(:local, "progress", "[]", is_heard: false)
+  tab.store(:local, "name", "x", is_heard: false)
+  tab.reload()
+  expect warnings(tab) == [
+    "A saved name couldn't be read or was taken, so that painter is now Painter 1. "
+      + "Some of Painter 1's saved progress couldn't be read. "
+      + "The logbook, the wall and the bucket were lost. Their next move will replace that save.",
+  ]
+
+  scoop(tab, "y")
+  expect tab.stored(:local, "progress.unread") == "[]"
+  tab.reload()
+  expect tab.is_visible("1 of 24 scoops") and warnings(tab).is_empty()
+}
+
+fn copies(tab: BrowserTab) -> (Text?, Text?) {
+  (tab.stored(:local, "progress.replaced"), tab.stored(:local, "progress.unread"))
+}
+
+test "both kinds of copy outlast starting over, and go with their painter" {
+  tab = open_tab("/")
+  scoop(tab, "yy")
+  newer = damage(tab, `"patch":0`, `"patch":0,"brush":3`)
+  tab.reload()
+  scoop(tab, "y")
+  damaged = saved_text(tab)[..saved_text(tab).size - 5]
+  tab.store(:local, "progress", damaged)
+  tab.reload()
+  call(tab, "yyyyyr")
+  expect tab.is_visible("It's a match!") and copies(tab) == (newer, damaged)
+
+  for label in ["Logbook", "Start over", "Erase it all"] { tab.click(label) }
+  expect tab.is_visible("0 of 24 scoops") and copies(tab) == (newer, damaged)
+  add_painter(tab, "Ben")
+  steps.remove(tab, "Painter 1")
+  expect copies(tab) == (none, none)
+}
+
+test "a tab that saw another page's save and then damage to it makes both copies of the damage" {
+  tab = open_tab("/")
+  call(tab, "yyyyyr")
+  _ = damage(tab, `"patch":0`, `"patch":0,"brush":3`)
+  damaged = damage(tab, `"patch":0`, `"patch";0`)
+  for label in each(["Carry on"][..], ["Logbook", "Start over", "Erase it all"][..]) {
+    tab.click(label)
+  }
+
+  expect copies(tab) == (damaged, damaged)
+}

@@ -204,3 +204,32 @@ test "starting over and removing a painter need no room for a damaged save's cop
 
   expect warnings(tab).is_empty() and tab.stored(:local, "progress.unread") is none
 }
+
+test "a new name that can't be stored is refused, until there's room" {
+  tab = open_tab("/")
+  add_painter(tab, "Ben")
+  tab.set_storage_full(true)
+  rename(tab, "Ben", "Benny")
+  expect text_of(tab, ".refusal") == "This browser wouldn't save that. It may be out of room."
+  tab.click("Cancel")
+  expect text_of(tab, ".name") == "Painter 1 | Ben"
+
+  tab.set_storage_full(false)
+  rename(tab, "Ben", "Benny")
+  tab.reload()
+  expect text_of(tab, ".turn") == "Benny's turn"
+}
+
+test "another tab's move replaces moves that couldn't be saved, and their warning goes" {
+  (first, second) = (open_tab("/"), open_tab("/"))
+  for tab in [first, second] { tab.set_storage_full(true) }
+  call(first, "yyyyyr")
+  expect first.is_visible("It's a match!") and warnings(first) == [warning_for("Painter 1")]
+
+  for tab in [first, second] { tab.set_storage_full(false) }
+  scoop(second, "w")
+  expect first.is_visible("Match the sun") and first.is_visible("1 of 24 scoops")
+  expect first.count(css(".toast")) == 0
+  first.click("Logbook")
+  expect first.is_visible("Finish a patch, and it will be written here.")
+}

@@ -1,5 +1,5 @@
-import test_tabs { css, open_tab }
-import ../steps { botch, call, follow_hints, scoop, text_of }
+import test_tabs { BrowserTab, css, open_tab }
+import ../steps { botch, call, crew_of, follow_hints, scoop, text_of }
 
 with test_tabs
 
@@ -38,4 +38,24 @@ test "dumped buckets give away a habit of reaching for black" {
   }
 
   expect tab.is_visible("Someone reached for black")
+}
+
+fn dump_black_and_leave_blue(tab: BrowserTab) {
+  scoop(tab, "kk")
+  tab.click("Dump it")
+  botch(tab, "bb")
+}
+
+test "a painter with two habits is handed a rescue from each in turn" {
+  tab = open_tab("/")
+  for _ in 0..2 { dump_black_and_leave_blue(tab) }
+  expect crew_of(tab).size == 1 and text_of(tab, "tbody tr > :nth-child(5)") == "4"
+  expect text_of(tab, ".habits .badge") == "Overdoing the blue | Reaching for black"
+
+  tab.click("Wall")
+  expect tab.is_visible("Rescue the tree") and tab.is_visible("Someone overdid the blue")
+  botch(tab, "k")
+  expect tab.is_visible("Match the boat")
+  dump_black_and_leave_blue(tab)
+  expect tab.is_visible("Rescue the cloud") and tab.is_visible("Someone reached for black")
 }

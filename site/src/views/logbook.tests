@@ -1,5 +1,5 @@
 import json
-import test_tabs { css, open_tab }
+import test_tabs { BrowserTab, css, open_tab }
 import ../drill/progress { Move, Progress }
 import ../steps { botch, call, scoop, text_of }
 
@@ -73,4 +73,39 @@ test "the logbook lists a hundred rounds, though a habit rests on older ones" {
   tab.click("Habits")
   expect tab.attribute(css("[data-fault=blue] .marks"), "aria-label") == "2 of the last 2"
   expect tab.count(css(".eye")) == 0
+}
+
+// Two seams, a match, and then a rescue from black that's made worse and left.
+fn open_four_rounds() -> BrowserTab {
+  tab = open_tab("/")
+  call(tab, "yr")
+  tab.click("Leave the seam")
+  expect text_of(tab, ".headline h3") == "You left it too dark, too red and too vivid"
+  tab.click("Carry on")
+  botch(tab, "wbb")
+  call(tab, "wwyyyyb")
+  for label in ["Habits", "Rescue a bucket from black"] { tab.click(label) }
+  expect tab.is_visible("Rescue the cloud")
+  expect ["white", "blue", "black"].map(can => text_of(tab, "[aria-label='Add {can}'] .count"))
+    == ["7", "1", "2"]
+  expect tab.is_visible("10 of 24 scoops")
+  call(tab, "k")
+  for label in ["Leave the seam", "Logbook"] { tab.click(label) }
+  tab
+}
+
+test "a rescue is logged with its fault" {
+  expect text_of(open_four_rounds(), "tbody tr:first-child > *")
+    == "Cloud | 4 | Rescue: black | 9.2 off | Too dark, too blue and too dull | 0 | Seam left"
+}
+
+test "the first calls sort by their points, and not as text" {
+  tab = open_four_rounds()
+  for rows in [
+    "Tree | 0.0 off | Sun | 7.9 off | Cloud | 9.2 off | Whale | 13.8 off",
+    "Whale | 13.8 off | Cloud | 9.2 off | Sun | 7.9 off | Tree | 0.0 off",
+  ] {
+    tab.click("First call")
+    expect text_of(tab, "tbody tr > :is(:first-child, :nth-child(4))") == rows
+  }
 }

@@ -1,7 +1,7 @@
 // What a painter on a phone sees of a miss, without scrolling.
 import random
 import test_tabs { BoundingBox, BrowserTab, css, open_blank_tab, wait }
-import ../steps { add_painter, saved_text, scoop, text_of }
+import ../steps { add_painter, call, saved_text, scoop, text_of }
 
 with test_tabs
 
@@ -94,4 +94,20 @@ test "one tap brings the gauges and Hint into sight, and a second makes no move"
     expect phone.shows_all(".gauge") and phone.holds(phone.tab.bounding_box("Hint"))
     expect saved_text(phone.tab) == saved
   }
+}
+
+test "the headline is beside the bucket only while the miss stands, and only on a phone" {
+  phone = Phone((390, 664))
+  tab = phone.tab
+  call(tab, "y")
+  expect text_of(tab, ".stand p") == "Too light and too yellow" and phone.shows_all(".stand p")
+  scoop(tab, "r")
+  expect text_of(tab, ".stand p") == ""
+  expect text_of(tab, ".headline h3") == "Your last call was too light and too yellow"
+  tab.click("It matches")
+  expect text_of(tab, ".stand p") == "Too dark, too red and too vivid"
+  expect phone.shows_all(".stand p") and tab.is_visible("Gauges and Hint")
+
+  tab.resize(1280, 800)
+  expect not tab.is_visible("Gauges and Hint")
 }
