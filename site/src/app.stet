@@ -20,12 +20,14 @@ claim before painter.remove(_) { dialog.confirm returned true }
 // only by removing one, or by taking back one who couldn't be added.
 claim never uses Storage.set except [
   device.write_progress,
+  device.start_over,
   device.write_name,
   device.write_turn,
   device.erase,
 ]
 
-claim never uses device.write_progress except [painter.play, painter.start_over, device.create]
+claim never uses device.write_progress except [painter.play, device.create]
+claim never uses device.start_over except [painter.start_over]
 claim never uses device.erase except [painter.remove, device.create]
 claim never uses device.create except [painter.add]
 

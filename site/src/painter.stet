@@ -8,6 +8,7 @@ import ./crew/crew { Crew, Painter }
 import ./crew/device
 import ./crew/id { Id }
 import ./crew/refusal { Refusal }
+import ./crew/save { Save }
 import ./drill/progress { Move, Progress }
 import ./views/warning { unsaved_warning, warning }
 
@@ -69,37 +70,46 @@ action warn_of_unsaved_moves(id: Id) {
 }
 
 pub fn play(move: Move) {
-  claim before device.write_progress(id, _, _, is_starting_over) {
-    old @turn == id and not is_starting_over
-  }
-
+  claim before device.write_progress(id, _, _) { old @turn == id }
   claim before Crew.set_save(_, id, _) { old @turn == id }
 
   catch_up()
   painter = @current else return
   var progress = copy painter.save.progress
   progress.play(move)
-  keep(painter, progress)
+  save_progress(painter, progress)
 }
 
 pub fn start_over(id: Id) {
-  claim before device.write_progress(written, _, _, _) { written == id }
+  claim before device.start_over(written, _) { written == id }
   claim before Crew.set_save(_, changed, _) { changed == id }
 
   catch_up()
-  if @everyone.find(id) is some(painter) { keep(painter, Progress(), is_starting_over: true) }
+  if @everyone.find(id) is some(painter) { save_blank_progress(painter) }
 }
 
-fn keep(painter: Painter, progress: Progress, is_starting_over: Bool = false) {
+fn save_progress(painter: Painter, progress: Progress) {
   // The browser takes the progress or a warning is due, unless the painter's last was refused too.
   claim Storage.set(:local, painter.id.key(:progress), json.encode(progress)) returned true
     or @unwarned.has(painter.id)
-    or painter.save.is_unsaved
+    or painter.save.is_unsaved()
 
-  save =
-    device.write_progress(painter.id, painter.save, progress, is_starting_over: is_starting_over)
+  after_saving(painter, device.write_progress(painter.id, painter.save, progress))
+}
+
+fn save_blank_progress(painter: Painter) {
+  claim Storage.set(:local, painter.id.key(:progress), json.encode(Progress())) returned true
+    or @unwarned.has(painter.id)
+    or painter.save.is_unsaved()
+
+  after_saving(painter, device.start_over(painter.id, painter.save))
+}
+
+// The tab goes on from the new save, whether or not the browser took it. A stand-in name is stored
+// along with it.
+fn after_saving(painter: Painter, take save: Save) {
+  if save.is_unsaved() and not painter.save.is_unsaved() { @unwarned.push(painter.id) }
   @everyone.set_save(painter.id, save)
-  if save.is_unsaved and not painter.save.is_unsaved { @unwarned.push(painter.id) }
   if painter.naming != :saved and device.write_name(painter.id, painter.name) { catch_up() }
 }
 

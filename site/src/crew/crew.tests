@@ -19,7 +19,7 @@ test "a save from before crews is Painter 1's, and nothing is wrong with it" {
   crew = Crew([Stored { id: first_id, name: none, progress: sample }])
   save = crew.painters[0].save
   expect crew.namings() == [("Painter 1", :unset)]
-  expect save.progress == json.decode<Progress>(sample) and save.damage is none
+  expect save.progress == json.decode<Progress>(sample) and save.held?.damage is none
 }
 
 test "a painter whose name is lost or taken keeps their progress" {
@@ -53,9 +53,9 @@ test "a tab that has read a good save goes on from it, and another salvages what
   var open = Crew([ana()])
   open.catch_up(damaged)
   expect open.painters[0].save.progress == json.decode<Progress>(sample)
-  expect open.painters[0].save.damage == some(:unreadable)
+  expect open.painters[0].save.held?.damage == some(:unreadable)
 
   found = Crew(damaged).painters[0].save
-  expect found.damage == damage
+  expect found.held?.damage == damage
   expect found.progress.log.size == if damage == :unreadable { 0 } else { 2 }
 }

@@ -3,8 +3,8 @@
 import json
 import ../drill/progress { Progress }
 import ./crew { Stored, name_text }
-import ./id { Id, ids_in, owner }
-import ./save { Save }
+import ./id { Aside, Id, ids_in, owner }
+import ./save { Held, Save }
 
 pub fn read_all() -> List<Stored> {
   ids_in(Storage.keys(:local)).map(id => Stored {
@@ -14,46 +14,57 @@ pub fn read_all() -> List<Stored> {
   })
 }
 
-// Stores a painter's progress in place of `before`, and returns what the tab then knows. A
-// painter who `is_starting_over` has agreed to lose what's there.
-pub fn write_progress(
-  id: Id,
-  before: Save,
-  progress: Progress,
-  is_starting_over: Bool = false,
-) -> Save {
+// Stores a painter's progress in place of `before`, and returns what the tab then knows.
+pub fn write_progress(id: Id, before: Save, progress: Progress) -> Save {
   claim before Storage.set(_, written, _) { id.has_key(written) }
   claim result.progress == progress
 
   // It counts as saved just if the browser took it.
-  claim result.is_unsaved
+  claim result.is_unsaved()
     == not Storage.set(:local, id.key(:progress), json.encode(progress)) returned true
 
   // No move writes over a damaged text until the browser has taken a copy of it.
   claim before Storage.set(_, written, _) {
     written != id.key(:progress)
-      or is_starting_over
-      or before.damage is none
-      or before.text is none
-      or Storage.set(:local, "{written}.unread", before.text) returned true
+      or before.held?.damage is none
+      or Storage.set(:local, "{written}.unread", before.held?.text) returned true
   }
 
-  key = id.key(:progress)
-  if before.text is some(earlier) {
-    if before.damage is not none {
-      is_copied = Storage.set(:local, "{key}.unread", earlier)
-      if not (is_copied or is_starting_over) { return before.refused(progress) }
-    }
+  if not copy_if_damaged(id, before) { return before.refused(progress) }
+  copy_if_foreign(id, before)
+  overwrite(id, before, progress)
+}
 
-    if before.is_foreign { _ = Storage.set(:local, "{key}.replaced", earlier) }
+// Stores blank progress in place of `before`. The painter has agreed to lose what's there, so this
+// goes ahead even if there's no room for a copy.
+pub fn start_over(id: Id, before: Save) -> Save {
+  claim before Storage.set(_, written, _) { id.has_key(written) }
+  claim result.progress == Progress()
+  claim result.is_unsaved()
+    == not Storage.set(:local, id.key(:progress), json.encode(Progress())) returned true
+
+  _ = copy_if_damaged(id, before)
+  copy_if_foreign(id, before)
+  overwrite(id, before, Progress())
+}
+
+// Returns false if there's damaged text, and the browser wouldn't store its copy.
+fn copy_if_damaged(id: Id, save: Save) -> Bool {
+  held = save.held else return true
+  held.damage is none or Storage.set(:local, id.aside_key(:unread), held.text)
+}
+
+// Nothing waits for this copy, since the page has read all that it knows of in the text.
+fn copy_if_foreign(id: Id, save: Save) {
+  if save.held is some(held) and held.is_foreign {
+    _ = Storage.set(:local, id.aside_key(:replaced), held.text)
   }
+}
 
+fn overwrite(id: Id, before: Save, progress: Progress) -> Save {
   text = json.encode(progress)
-  if Storage.set(:local, key, text) {
-    Save { progress, text, is_trusted: true }
-  } else {
-    before.refused(progress)
-  }
+  if not Storage.set(:local, id.key(:progress), text) { return before.refused(progress) }
+  Save { progress, source: :stored, held: Held { text } }
 }
 
 // Returns false if the browser wouldn't store it.
@@ -67,7 +78,7 @@ pub fn write_name(id: Id, name: Str) -> Bool {
 pub fn create(id: Id, name: Str, progress: Progress) -> Bool {
   claim before Storage.set(_, written, _) { id.has_key(written) }
 
-  is_stored = write_name(id, name) and not write_progress(id, Save(), progress).is_unsaved
+  is_stored = write_name(id, name) and not write_progress(id, Save(), progress).is_unsaved()
   if not is_stored { erase(id) }
   is_stored
 }
@@ -76,10 +87,9 @@ pub fn create(id: Id, name: Str, progress: Progress) -> Bool {
 pub fn erase(id: Id) {
   claim before Storage.set(_, written, _) { id.has_key(written) }
 
-  key = id.key(:progress)
-  for erased in ["{key}.unread", "{key}.replaced", key, id.key(:name)] {
-    _ = Storage.set(:local, erased, none)
-  }
+  for aside in Aside.all { _ = Storage.set(:local, id.aside_key(aside), none) }
+  _ = Storage.set(:local, id.key(:progress), none)
+  _ = Storage.set(:local, id.key(:name), none)
 }
 
 const turn_key = "turn"

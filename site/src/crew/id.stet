@@ -16,6 +16,12 @@ pub fn Id.key(self, part: Part) -> Text {
   if self == first_id { part.name } else { "{part.name}/{@place}/{@token}" }
 }
 
+// A copy of saved progress that's made before it's written over. Damaged text is kept as `unread`,
+// and sound text that this page wouldn't have written as `replaced`.
+pub type Aside = unread | replaced
+
+pub fn Id.aside_key(self, aside: Aside) -> Text { "{@key(:progress)}.{aside.name}" }
+
 // The painter whose name or progress has this key.
 pub fn owner(key: Str) -> Id? {
   id = if key.cut('/') is (_, some(numbers)) { try id_in(numbers) } else { first_id }

@@ -6,49 +6,60 @@ import ../drill/salvage { Loss }
 // Text is `unreadable` if none of it is in use, and `partial` if its sound parts are.
 pub type Damage = unreadable | partial(losses: List<Loss>, is_renumbered: Bool)
 
-pub data Save {
-  progress: Progress,
-  // What the browser held when this tab last looked, and what's wrong with that.
-  text: Text? = none,
+// The text that the browser held when this tab last looked.
+pub data Held {
+  text: Text,
   damage: Damage? = none,
-  // Whether the text is sound but isn't what this page would write, as a newer page's may be.
+  // Whether the last sound text wasn't what this page would write, as a newer page's may not be.
+  // Damage that comes afterward leaves this as it was.
   is_foreign: Bool = false,
-  // Whether the progress came from a sound text or from a move, and not from a fresh start or a
-  // salvage.
-  is_trusted: Bool = false,
-  // Whether the latest move couldn't be stored.
-  is_unsaved: Bool = false,
 }
 
-pub fn Save.new() -> Save { Save { progress: Progress() } }
+// Where a tab's progress came from. A `stand_in` is a blank painter or what was salvaged. Progress
+// that's `stored` was read from a sound text or written as one, and `unsaved` progress has moves
+// that the browser refused.
+pub type Source = stand_in | stored | unsaved
+
+pub data Save { progress: Progress, source: Source, held: Held? = none }
+
+pub fn Save.new() -> Save { Save { progress: Progress(), source: :stand_in } }
+
+pub fn Save.is_unsaved(self) -> Bool { @source == :unsaved }
 
 // The save, when this progress couldn't be stored. The browser still holds what it did.
 pub fn Save.refused(self, progress: Progress) -> Save {
-  Save { ..self, progress, is_trusted: true, is_unsaved: true }
+  Save { ..self, progress, source: :unsaved }
 }
 
 // The save, now that the browser holds this text. A tab that has had good progress goes on from
 // that, and not from what's left of a damaged text.
 pub fn Save.caught_up(self, stored: Text?) -> Save {
-  claim result.text == stored
-  claim if stored == @text { result == self }
+  claim result.held?.text == stored
+  claim if stored == @held?.text { result == self }
 
   // A sound text opens whole with no warning, and any other gets one.
-  claim if stored != @text and stored is some(text) {
+  claim if stored != @held?.text and stored is some(text) {
     if json.try_decode<Progress>(text) is some(sound) {
-      result.progress == sound and result.damage is none
+      result.progress == sound and result.held?.damage is none
     } else {
-      result.damage is not none and (not @is_trusted or result.progress == @progress)
+      result.held?.damage is not none and (@source == :stand_in or result.progress == @progress)
     }
   }
 
-  if stored == @text { return self }
+  if stored == @held?.text { return self }
   text = stored else return Save()
   if json.try_decode<Progress>(text) is some(progress) {
-    return Save { progress, text, is_foreign: json.encode(progress) != text, is_trusted: true }
+    is_foreign = json.encode(progress) != text
+    return Save { progress, source: :stored, held: Held { text, is_foreign } }
   }
 
-  if @is_trusted { return Save { ..self, text, damage: :unreadable } }
-  kept = salvage.salvage(text) else return Save { ..Save(), text, damage: :unreadable }
-  Save { progress: kept.progress, text, damage: :partial(kept.losses, kept.is_renumbered) }
+  if @source != :stand_in {
+    is_foreign = @held?.is_foreign else false
+    return Save { ..self, held: Held { text, damage: :unreadable, is_foreign } }
+  }
+
+  kept = salvage.salvage(text)
+    else return Save { ..Save(), held: Held { text, damage: :unreadable } }
+  damage = Damage.partial(kept.losses, kept.is_renumbered)
+  Save { progress: kept.progress, source: :stand_in, held: Held { text, damage } }
 }

@@ -13,14 +13,17 @@ pub fn warning(painter: Painter) -> Text? {
     )
   }
 
-  if painter.save.damage is some(damage) { sentences.push(about_progress(painter.name, damage)) }
+  if painter.save.held?.damage is some(damage) {
+    sentences.push(about_progress(painter.name, damage))
+  }
+
   if sentences.is_empty() { none } else { sentences.join(" ") }
 }
 
 // It's none unless that painter has moves that aren't saved.
 pub fn unsaved_warning(crew: Crew, id: Id) -> Text? {
   painter = try crew.find(id)
-  if not painter.save.is_unsaved { return none }
+  if not painter.save.is_unsaved() { return none }
   "{painter.name}'s moves couldn't be saved on this device. They can save to a file from Crew."
 }
 
