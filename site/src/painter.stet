@@ -2,7 +2,6 @@
 // once. The views read it, and change it only by the functions here.
 import json
 import storage
-import widgets/toasts
 import ./crew/backup { Backup }
 import ./crew/crew { Crew, Painter }
 import ./crew/device
@@ -10,7 +9,6 @@ import ./crew/id { Id }
 import ./crew/refusal { Refusal }
 import ./crew/save { Save }
 import ./drill/progress { Move, Progress }
-import ./views/warning { unsaved_warning, warning }
 
 pub var everyone = Crew(device.read_all())
 
@@ -19,8 +17,8 @@ pub var turn: Id? = opening_turn()
 
 pub live current = if @turn is some(id) { @everyone.find(id) } else { none }
 
-// The painters whose moves have just stopped being saved, until their warnings begin.
-var unwarned = List<Id>()
+// The painters whose moves have just stopped being saved, until warnings.stet takes them.
+pub var unwarned = List<Id>()
 
 live other_tabs = storage.watch("", on.outside_change: catch_up())
 
@@ -35,39 +33,8 @@ fn catch_up() {
   if @current is none { @turn = none }
 }
 
-// A save that a newer version of the page wrote is still there until its painter's next move.
-task warn_of_damage {
-  run while @current is some(painter) and warning(painter) is some(text)
-
-  toasts.show(text, kind: :error, duration: 0s)
-}
-
-// This isn't done by the move itself, since showing a toast may run other code in the middle of it.
-task begin_warnings {
-  run while not @unwarned.is_empty()
-
-  while @unwarned.pop() is some(id) { warn_of_unsaved_moves(id) }
-}
-
-// The warning shows until it's dismissed or the painter is saved, and follows a change of name.
-action warn_of_unsaved_moves(id: Id) {
-  restart if running for id
-
-  while unsaved_warning(@everyone, id) is some(text) {
-    is_dismissed = await race(
-      () => {
-        _ = await toasts.show_with_button(text, "OK", kind: :error, duration: 0s)
-        true
-      },
-      () => {
-        await until unsaved_warning(@everyone, id) != text
-        false
-      },
-    )
-
-    if is_dismissed { return }
-  }
-}
+// Takes a painter off the list of those who are due a warning.
+pub fn take_unwarned() -> Id? { @unwarned.pop() }
 
 pub fn play(move: Move) {
   claim before device.write_progress(id, _, _) { old @turn == id }

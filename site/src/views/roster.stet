@@ -10,9 +10,9 @@ import ../drill/habits
 import ../drill/history
 import ../drill/progress { Progress }
 import ../painter
+import ../warnings { damage_warning }
 import ./file_loader { FileLoader }
 import ./name_form { NameDialog, NameForm }
-import ./warning { warning }
 import ./words { fault_name }
 
 // `on.choose` is sent when it has become someone's turn.
@@ -40,7 +40,7 @@ pub view Roster(on.choose) {
       </p>
     </hgroup>
     for member in painter.everyone.painters {
-      if warning(member) is some(text) { <p class="alert warning">{text}</p> }
+      if damage_warning(member) is some(text) { <p class="alert warning">{text}</p> }
     }
     <div class="sheet" tabindex="-1"><Members on.choose={on.choose()}/></div>
     <section class="sheet">
