@@ -39,6 +39,8 @@ pub fn renumbered(log: [Entry]) -> List<Entry> {
   fresh
 }
 
+pub fn rounds_played(log: [Entry]) -> Int { log.last()?.number else 0 }
+
 pub fn latest(log: [Entry]) -> [Entry] {
   claim result == if log.size <= 100 { log } else { log[log.size - 100..] }
 

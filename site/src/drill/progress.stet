@@ -4,13 +4,13 @@ import ../murals/motif { Motif }
 import ../murals/mural { PatchNumber, all_patches }
 import ../paint/pigment { Can }
 import ../paint/recipe { BucketSize }
+import ./dealer { Deal, no_bare_patch_suits }
 import ./entry { Entry, largest_count }
 import ./fault { Fault }
 import ./habits
 import ./history
-import ./job { Job, suits }
+import ./job { Job }
 import ./round { Round }
-import ./survey { every_wall_has_every_rescue }
 import ./wall { Wall }
 
 pub type Move = scoop(Can) | call | dump | leave | next | practice(Fault) | choose(BucketSize)
@@ -56,16 +56,8 @@ pub fn Progress.dealt_on(wall: Wall, log: [Entry], choice: BucketSize?) -> Progr
   proved require history.is_sound(log)
   claim result.is_fresh_on(wall) and result.log == log and result.choice == choice
 
-  var progress = Progress {
-    wall,
-    patch: 0,
-    round: Round(Job.fresh(wall.target(0), :big)),
-    log,
-    choice,
-  }
-
-  progress.deal(none)
-  progress
+  dealt = dealer.fresh_mix(wall, choice else :big)
+  Progress { wall: dealt.wall, patch: dealt.patch, round: Round(dealt.job), log, choice }
 }
 
 // Whether a fresh mix waits on the first bare patch of that wall, or of the next if it's finished.
@@ -85,7 +77,7 @@ pub fn Progress.chosen_size(self) -> BucketSize {
 
 pub fn Progress.motif(self) -> Motif { @wall.mural().patches[@patch].motif }
 
-pub fn Progress.rounds_played(self) -> Int { @log.last()?.number else 0 }
+pub fn Progress.rounds_played(self) -> Int { history.rounds_played(@log) }
 
 pub fn Progress.can_practice(self) -> Bool { @round.is_over() or @round.is_untouched() }
 
@@ -289,10 +281,10 @@ fn Progress.finish(edit self) {
   if not @keeps_earlier_match() { @wall.coats[@patch] = @round.mix() }
 }
 
+// Hands over the next bucket, which is a rescue if there's a fault to drill.
 fn Progress.deal(edit self, drilled: Fault?) {
   claim @round.job.fault == drilled and @round == Round(@round.job) and @log == old @log
   claim @wall == if old @wall.is_finished() { old @wall.next() } else { old @wall }
-
   claim @choice == old @choice and @round.job.size == @chosen_size()
   claim @round.job.has_clean_answer() and @round.job.has_room_in(@chosen_size())
   claim if drilled is none { @is_fresh_on(old @wall) }
@@ -301,19 +293,16 @@ fn Progress.deal(edit self, drilled: Fault?) {
   claim @wall.coats[@patch] is none
     or (drilled is some(fault) and no_bare_patch_suits(@wall, fault, @chosen_size()))
 
-  wall = if @wall.is_finished() { @wall.next() } else { @wall }
-  (patch, job) = if drilled is some(fault) {
-    @find_rescue(wall, fault) else panic("every wall has every rescue")
-  } else {
-    bare = wall.bare_patches()[0]
-    (bare, Job.fresh(wall.target(bare), @chosen_size()))
-  }
-
-  self = Progress { ..self, wall, patch, round: Round(job) }
+  @begin(
+    if drilled is some(fault) {
+      dealer.rescue(@wall, @patch, @log, fault, @chosen_size())
+    } else {
+      dealer.fresh_mix(@wall, @chosen_size())
+    }
+  )
 }
 
-// Swaps a bucket that hasn't been touched for one of the chosen size. A rescue may not fit that,
-// and its patch may have no other that does.
+// Swaps a bucket that hasn't been touched for one of the chosen size.
 fn Progress.change_bucket(edit self) {
   proved require @round.is_untouched()
   claim (@wall, @log, @choice) == (old @wall, old @log, old @choice)
@@ -334,73 +323,9 @@ fn Progress.change_bucket(edit self) {
     @wall.coats[@patch] is none or no_bare_patch_suits(@wall, fault, @chosen_size())
   }
 
-  (patch, job) = if @round.job.fault is some(drilled) {
-    (found, dealt) =
-      @find_rescue(@wall, drilled, would_stay: true) else panic("every wall has every rescue")
-    poured = if found == @patch { @round.job.poured_into(@chosen_size()) } else { none }
-    (found, poured else dealt)
-  } else {
-    (@patch, Job.fresh(@round.job.target, @chosen_size()))
-  }
-
-  self = Progress { ..self, patch, round: Round(job) }
+  @begin(dealer.resized(@wall, @patch, @log, @round.job, @chosen_size()))
 }
 
-// A rescue goes to a bare patch if one suits the fault. Otherwise the painted ones take turns to
-// get a second coat.
-fn Progress.find_rescue(
-  self,
-  wall: Wall,
-  drilled: Fault,
-  would_stay: Bool = false,
-) -> (PatchNumber, Job)? {
-  claim result is some((patch, job))
-    and job.fault == some(drilled)
-    and job.target == wall.target(patch)
-    and job.size == @chosen_size()
-    and job.has_clean_answer()
-    and job.has_room_in(job.size)
-
-  claim if result is some((patch, _)) {
-    wall.coats[patch] is none or no_bare_patch_suits(wall, drilled, @chosen_size())
-  }
-
-  (size, seed) = (@chosen_size(), @rounds_played())
-  proof every_wall_has_every_rescue(wall, drilled)
-  line = all_patches.sorted_by(at => @place_in_line(wall, at, would_stay))
-  prove every later in 0..line.size {
-    every earlier in 0..later {
-      wall.coats[line[earlier]] is none or wall.coats[line[later]] is not none
-    }
-  }
-
-  for turn, patch in line {
-    invariant every passed in 0..turn { not suits(wall.target(line[passed]), drilled, size) }
-
-    if Job.rescue(wall.target(patch), drilled, size, seed) is some(job) { return (patch, job) }
-  }
-
-  none
-}
-
-spec fn no_bare_patch_suits(wall: Wall, drilled: Fault, size: BucketSize) -> Bool {
-  every patch in all_patches {
-    wall.coats[patch] is not none or not suits(wall.target(patch), drilled, size)
-  }
-}
-
-// The bare patches come first, going round from the current one. Then come the painted ones, from
-// the oldest coat, with the current patch last. But if the painter would stay on that patch, it's
-// the first of its kind.
-fn Progress.place_in_line(self, wall: Wall, patch: PatchNumber, would_stay: Bool) -> (Bool, Int) {
-  claim result.0 == (wall.coats[patch] is not none)
-
-  if would_stay and patch == @patch { return (wall.coats[patch] is not none, -2) }
-  if wall.coats[patch] is none {
-    return (false, if patch > @patch { 0 } else { 1 })
-  }
-
-  if patch == @patch { return (true, @log.size) }
-  motif = wall.mural().patches[patch].motif
-  (true, @log.find_last_where(entry => entry.motif == motif) else -1)
+fn Progress.begin(edit self, dealt: Deal) {
+  self = Progress { ..self, wall: dealt.wall, patch: dealt.patch, round: Round(dealt.job) }
 }
