@@ -6,6 +6,7 @@ import json
 import test_tabs { BrowserTab, css, open_tab }
 import ./crew/backup { Backup }
 import ./drill/fault { Fault }
+import ./drill/history { rounds_played }
 import ./drill/progress { Progress }
 import ./drill/target { Target }
 import ./drill/wall { Wall }
@@ -205,5 +206,5 @@ test "a painter who keeps the big bucket is dealt and saves just what they alway
     saves.push(json.encode(progress))
   }
 
-  expect progress.rounds_played() == 200 and checksum(saves) == 3241752668
+  expect rounds_played(progress.log) == 200 and checksum(saves) == 3241752668
 }

@@ -1,7 +1,9 @@
-// Which of a painter's rounds are kept, and what makes a list of them sound.
+// How a painter's rounds are logged, which of them are kept, and what makes a list of them sound.
+import ../murals/motif { Motif }
 import ./entry { Entry, largest_count }
 import ./fault { Fault }
 import ./habits { record, rounds_remembered, tests_for }
+import ./round { Round }
 
 // The logbook lists this many of the latest rounds.
 pub const log_size = 100
@@ -22,6 +24,47 @@ pub fn is_well_numbered(log: [Entry]) -> Bool {
   }
 
   true
+}
+
+// The logbook, with a round that has just ended on that motif's patch.
+pub fn with_round(log: [Entry], round: Round, motif: Motif) -> List<Entry> {
+  proved require is_sound(log), round.is_over()
+  claim is_sound(result) and result.size <= 115
+  claim has_gained(result, log, round, motif)
+  claim has_earned_any_cure(result, log)
+
+  number = rounds_played(log) + 1
+  longer = log + [Entry.of_round(round, number, motif)]
+  prove longer[..longer.size - 1] == log
+  proof habits.a_failed_rescue_ends_no_habit(longer)
+  kept = trimmed(longer)
+  if number > largest_count { renumbered(kept) } else { kept }
+}
+
+// The logbook has gained just this round, and has lost only what's over a hundred rounds old. Its
+// numbers change only when they pass a billion.
+pub spec fn has_gained(log: [Entry], before: [Entry], round: Round, motif: Motif) -> Bool {
+  entry = log.last() else return false
+  kept = if before.size < 100 { before } else { before[before.size - 99..] }
+  number = (before.last()?.number else 0) + 1
+  listed = latest(log)
+  has_kept = if number <= 1_000_000_000 {
+    listed == kept + [entry] and entry.number == number
+  } else {
+    listed.size == kept.size + 1
+      and every at, earlier in kept { listed[at] == Entry { ..earlier, number: listed[at].number } }
+  }
+
+  has_kept and entry.is_true_of(round) and entry.motif == motif
+}
+
+// A habit has ended only if the last round was a fresh mix, or a rescue whose first call matched.
+pub spec fn has_earned_any_cure(log: [Entry], before: [Entry]) -> Bool {
+  every watched: Fault {
+    if habits.is_habit(before, watched) and not habits.is_habit(log, watched) {
+      log.last() is some(entry) and (entry.drilled is none or entry.is_matched_at_once())
+    }
+  }
 }
 
 // The same rounds, numbered from 1.
@@ -62,7 +105,7 @@ pub fn totals(log: [Entry]) -> Totals {
 
 // The latest rounds, after any older ones that a fault is still judged by. Without those, a long
 // run of rounds that don't test for a habit would end it.
-pub fn trimmed(log: [Entry]) -> List<Entry> {
+fn trimmed(log: [Entry]) -> List<Entry> {
   claim latest(result) == latest(log)
   claim result.size <= 115
   claim if log.all(entry => entry.has_sound_counts()) {

@@ -5,7 +5,7 @@ import ../murals/mural { PatchNumber, all_patches }
 import ../paint/pigment { Can }
 import ../paint/recipe { BucketSize }
 import ./dealer { Deal, no_bare_patch_suits }
-import ./entry { Entry, largest_count }
+import ./entry { Entry }
 import ./fault { Fault }
 import ./habits
 import ./history
@@ -76,8 +76,6 @@ pub fn Progress.chosen_size(self) -> BucketSize {
 }
 
 pub fn Progress.motif(self) -> Motif { @wall.mural().patches[@patch].motif }
-
-pub fn Progress.rounds_played(self) -> Int { history.rounds_played(@log) }
 
 pub fn Progress.can_practice(self) -> Bool { @round.is_over() or @round.is_untouched() }
 
@@ -196,7 +194,7 @@ pub fn Progress.play(edit self, move: Move) {
   claim if @round.is_over() and not old @round.is_over() { @log.size <= 115 }
 
   // No move ends a habit, except one that ends a fresh mix, or a rescue whose first call matched.
-  claim @has_earned_any_cure(old self)
+  claim history.has_earned_any_cure(@log, old @log)
 
   // No other move changes the wall, except to go on from one that's finished.
   claim if old @round.is_over() or not @round.is_over() {
@@ -231,53 +229,21 @@ pub fn Progress.play(edit self, move: Move) {
   if @round.is_over() and not was_over { @finish() }
 }
 
-// The logbook has gained just this round, and has lost only what's over a hundred rounds old. Its
-// numbers change only when they pass a billion. The wall has gained just this coat, unless that's a
-// seam and would cover a match.
+// The logbook has gained just this round. The wall has gained just this coat, unless that's a seam
+// and would cover a match.
 spec fn Progress.has_logged(self, before: Progress) -> Bool {
-  entry = @log.last() else return false
-  kept = if before.log.size < 100 { before.log[..] } else { before.log[before.log.size - 99..] }
   is_covered = @round.stage == :matched or not before.wall.is_matched(@patch)
-  number = (before.log.last()?.number else 0) + 1
-  listed = history.latest(@log)
-  has_kept = if number <= 1_000_000_000 {
-    listed == kept + [entry] and entry.number == number
-  } else {
-    listed.size == kept.size + 1
-      and every at, earlier in kept { listed[at] == Entry { ..earlier, number: listed[at].number } }
-  }
-
-  has_kept
-    and entry.is_true_of(@round)
-    and entry.motif == @wall.mural().patches[@patch].motif
+  history.has_gained(@log, before.log, @round, @wall.mural().patches[@patch].motif)
     and (@wall.number, @patch) == (before.wall.number, before.patch)
     and every at, coat in @wall.coats {
-      coat == if at == @patch and is_covered { some(entry.coat) } else { before.wall.coats[at] }
+      coat == if at == @patch and is_covered { some(@round.mix()) } else { before.wall.coats[at] }
     }
-}
-
-spec fn Progress.has_earned_any_cure(self, before: Progress) -> Bool {
-  every watched: Fault {
-    if habits.is_habit(before.log, watched) and not habits.is_habit(@log, watched) {
-      @log.last() is some(entry) and (entry.drilled is none or entry.is_matched_at_once())
-    }
-  }
 }
 
 fn Progress.finish(edit self) {
   proved require @round.is_over()
-  claim @round == old @round
-    and @choice == old @choice
-    and @has_logged(old self)
-    and @log.size <= 115
-  claim @has_earned_any_cure(old self)
 
-  number = @rounds_played() + 1
-  longer = @log + [Entry.of_round(@round, number, @motif())]
-  prove longer[..longer.size - 1] == @log
-  proof habits.a_failed_rescue_ends_no_habit(longer)
-  log = history.trimmed(longer)
-  @log = if number > largest_count { history.renumbered(log) } else { log }
+  @log = history.with_round(@log, @round, @motif())
   if not @keeps_earlier_match() { @wall.coats[@patch] = @round.mix() }
 }
 

@@ -26,7 +26,7 @@ test "a flawless painter gets through every wall with no rescue, and the logbook
     progress.solve()
   }
 
-  expect progress.rounds_played() == 180 and progress.log[0].number == 81
+  expect history.rounds_played(progress.log) == 180 and progress.log[0].number == 81
 }
 
 test "a habit brings rescues between fresh mixes, until it's cured" {
