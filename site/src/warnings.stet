@@ -25,7 +25,10 @@ pub fn damage_warning(member: Painter) -> Text? {
     )
   }
 
-  if member.save.held?.damage is some(damage) { sentences.push(about_progress(member.name, damage)) }
+  if member.save.held?.damage is some(damage) {
+    sentences.push(about_progress(member.name, damage))
+  }
+
   if sentences.is_empty() { none } else { sentences.join(" ") }
 }
 

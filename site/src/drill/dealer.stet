@@ -15,19 +15,23 @@ pub type Deal { pub readonly wall: Wall, pub readonly patch: PatchNumber, pub re
   // No rescue is dealt whose answer adds the paint that spoiled it, or leaves no scoops to spare.
   claim @job.has_clean_answer() and @job.has_room_in(@job.size)
 
-  // A rescue never paints over a coat while a bare patch would do.
-  claim if @job.fault is some(drilled) {
-    @wall.coats[@patch] is none or no_bare_patch_suits(@wall, drilled, @job.size)
-  }
+  claim heeds_bare_patches(@wall, @patch, @job)
 
-pub spec fn no_bare_patch_suits(wall: Wall, drilled: Fault, size: BucketSize) -> Bool {
-  every patch in all_patches {
-    wall.coats[patch] is not none or not suits(wall.target(patch), drilled, size)
+// A rescue never paints over a coat while a bare patch would do.
+pub spec fn heeds_bare_patches(wall: Wall, patch: PatchNumber, job: Job) -> Bool {
+  drilled = job.fault else return true
+  wall.coats[patch] is none or every other in all_patches {
+    wall.coats[other] is not none or not suits(wall.target(other), drilled, job.size)
   }
 }
 
 // A fresh mix on the first bare patch of the wall, or of the next wall if it's finished.
 pub fn fresh_mix(wall: Wall, size: BucketSize) -> Deal {
+  claim result.wall == open_wall(wall)
+  claim result.job == Job.fresh(result.wall.target(result.patch), size)
+  claim result.wall.coats[result.patch] is none
+  claim every earlier in 0..result.patch { result.wall.coats[earlier] is not none }
+
   open = open_wall(wall)
   patch = open.bare_patches()[0]
   Deal { wall: open, patch, job: Job.fresh(open.target(patch), size) }
@@ -41,6 +45,9 @@ pub fn rescue(
   drilled: Fault,
   size: BucketSize,
 ) -> Deal {
+  claim result.wall == open_wall(wall)
+  claim result.job.fault == some(drilled) and result.job.size == size
+
   open = open_wall(wall)
   first_rescue(open, turn_order(open, current, log), drilled, size, history.rounds_played(log))
     else panic("every wall has every rescue")
@@ -56,6 +63,7 @@ pub fn resized(
   size: BucketSize,
 ) -> Deal {
   proved require held.target == wall.target(current)
+  claim result.wall == wall and result.job.fault == held.fault and result.job.size == size
 
   drilled = held.fault else return Deal { wall, patch: current, job: Job.fresh(held.target, size) }
   others = turn_order(wall, current, log).filter(patch => patch != current)

@@ -1,3 +1,4 @@
+import ../murals/mural { all_patches }
 import ../paint/recipe { Recipe }
 import ./wall { WallNumber, wall_count }
 
