@@ -1,5 +1,5 @@
 import test_tabs { BrowserTab, css, open_tab }
-import ./steps { add_painter, botch, call, fill_of, scoop, text_of }
+import ./steps { add_painter, botch, call, fill_of, harbor_recipes, scoop, text_of }
 
 with test_tabs
 
@@ -56,13 +56,13 @@ test "a full bucket takes no more until it's dumped" {
 test "a finished wall is scored, and leads to the next mural" {
   tab = open_tab("/")
   botch(tab, "y")
-  for letters in ["wwwwwbb", "wwyyyyb", "wwwwwyyyr", "wwwwwwwrrb"] {
+  for letters in harbor_recipes[1..5] {
     call(tab, letters)
     expect text_of(tab, ".finished") == ""
     tab.click("Carry on")
   }
 
-  call(tab, "wwwwwwwbbbk")
+  call(tab, harbor_recipes[5])
   expect text_of(tab, ".finished > *")
     == "The Harbor is finished! | You matched 5 of its 6 patches."
   expect tab.count(css(".today")) == 6 and tab.count(css(".tape")) == 0

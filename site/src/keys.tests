@@ -1,5 +1,5 @@
 import test_tabs { BrowserTab, css, open_tab, wait }
-import ./steps { text_of }
+import ./steps { saved_text, text_of }
 
 with test_tabs
 
@@ -70,7 +70,7 @@ test "within a round, no key on any button loses the keyboard's place" {
   var tried = 0
   for opening in ["y", "m", "r"] {
     tab.press(opening)
-    saved = tab.stored(:local, "progress") else panic("nothing was saved")
+    saved = saved_text(tab)
     for label in ["Add red", "Dump it", "It matches", "Hint", "Leave the seam"] {
       for keys in presses {
         if not tab.is_visible(label) or tab.is_disabled(label) { continue }

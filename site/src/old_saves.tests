@@ -7,6 +7,7 @@ import test_tabs { BrowserTab, css, open_tab }
 import ./crew/backup { Backup }
 import ./drill/fault { Fault }
 import ./drill/history { rounds_played }
+import ./drill/playing { call_with }
 import ./drill/progress { Progress }
 import ./drill/target { Target }
 import ./drill/wall { Wall }
@@ -200,8 +201,7 @@ test "a painter who keeps the big bucket is dealt and saves just what they alway
     // Every other round is a rescue that's asked for, and every fifth is spoiled with black.
     progress.play(if played % 2 == 0 { :next } else { :practice(Fault.all[played % 3]) })
     scoops = if played % 5 == 0 { Recipe { black: 24 } } else { progress.round.job.answer }
-    for can in scoops.scoops() { progress.play(:scoop(can)) }
-    progress.play(:call)
+    call_with(edit progress, scoops)
     progress.play(:leave)
     saves.push(json.encode(progress))
   }

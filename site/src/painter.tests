@@ -2,8 +2,8 @@ import json
 import random
 import test_tabs { BrowserTab, css, open_tab, wait }
 import ./steps {
-  add_painter, all_stored, ana_and_ben, botch, call, chosen_bucket, crew_of, saved_text, scoop,
-  switch_to, text_of,
+  add_painter, all_stored, ana_and_ben, botch, call, chosen_bucket, crew_of, cut_off, edit_save,
+  match_harbor, saved_text, scoop, switch_to, text_of, warnings,
 }
 
 with test_tabs
@@ -52,7 +52,7 @@ test "a sound save that has more than the page knows of is set aside by the next
   tab = open_tab("/")
   scoop(tab, "yy")
   expect tab.stored_keys(:local) == ["name", "progress"]
-  newer = damage(tab, `"patch":0`, `"patch":0,"brush":3`)
+  newer = edit_save(tab, `"patch":0`, `"patch":0,"brush":3`)
   scoop(tab, "yy")
   expect not is_warned(tab) and tab.stored(:local, "progress.replaced") == newer
 }
@@ -68,9 +68,7 @@ test "a save that's damaged, or that breaks a rule, isn't loaded" {
 
   tab = open_tab("/")
   call(tab, "b")
-  text = tab.stored(:local, "progress") else panic("nothing was saved")
-  expect text.contains(sound)
-  tab.store(:local, "progress", text.replace(sound, damaged))
+  _ = edit_save(tab, sound, damaged)
   tab.reload()
   expect tab.is_visible("Match the sun") and tab.is_visible("0 of 24 scoops")
 }
@@ -80,11 +78,8 @@ fn is_warned(tab: BrowserTab) -> Bool { tab.has_text(css("body"), "couldn't be r
 test "a painter is told when their save couldn't be read, and it's set aside" {
   tab = open_tab("/")
   botch(tab, "y")
-  sound = tab.stored(:local, "progress") else panic("nothing was saved")
   expect not is_warned(tab)
-
-  damaged = sound.replace(`"patch":1`, `"patch";1`)
-  tab.store(:local, "progress", damaged)
+  damaged = edit_save(tab, `"patch":1`, `"patch";1`)
 
   // A tab that's already open goes on from the last save that it could read.
   (is_reloaded, title) = each((true, "Match the sun"), (false, "Match the whale"))
@@ -114,24 +109,9 @@ test "wherever a save is damaged, it's either loaded or the painter is told" {
 // The sun and the whale are matched, and the tree's bucket has one white.
 fn begin_the_tree() -> BrowserTab {
   tab = open_tab("/")
-  for letters in ["yyyyyr", "wwwwwbb"] {
-    call(tab, letters)
-    tab.click("Carry on")
-  }
-
+  match_harbor(tab, 2)
   scoop(tab, "w")
   tab
-}
-
-fn damage(tab: BrowserTab, sound: Str, damaged: Str) -> Text {
-  expect saved_text(tab).contains(sound)
-  text = saved_text(tab).replace(sound, damaged)
-  tab.store(:local, "progress", text)
-  text
-}
-
-fn warnings(tab: BrowserTab) -> List<Text> {
-  tab.texts(css("[data-kind=error]")).map(text => "{text.replace("×", "").trim()}")
 }
 
 fn warning_that(news: Str) -> List<Text> {
@@ -144,7 +124,7 @@ fn logbook_rounds(tab: BrowserTab) -> Text { text_of(tab, "tbody tr > :nth-child
 
 test "a round that doesn't fit is lost alone, and the next move sets the damaged text aside" {
   tab = begin_the_tree()
-  damaged = damage(tab, `"patch":2`, `"patch":3`)
+  damaged = edit_save(tab, `"patch":2`, `"patch":3`)
   for _ in 0..2 {
     tab.reload()
     expect tab.is_visible("Match the tree") and tab.is_visible("0 of 24 scoops")
@@ -171,7 +151,7 @@ test "a logbook entry that's damaged is lost alone" {
   )
 
   tab = begin_the_tree()
-  _ = damage(tab, sound, damaged)
+  _ = edit_save(tab, sound, damaged)
   tab.reload()
   expect tab.count(css(".today")) == 2 and text_of(tab, `[aria-label="Add white"] .count`) == "1"
   expect warnings(tab) == warning_that("Part of the logbook was lost.")
@@ -181,7 +161,7 @@ test "a logbook entry that's damaged is lost alone" {
 
 test "a damaged wall takes its round with it, and leaves the logbook" {
   tab = begin_the_tree()
-  _ = damage(tab, `"number":0`, `"number":30`)
+  _ = edit_save(tab, `"number":0`, `"number":30`)
   tab.reload()
   expect tab.is_visible("Match the sun") and tab.is_visible("The Harbor · 0 of 6 patches painted")
   expect warnings(tab) == warning_that("The wall and the bucket were lost.")
@@ -192,7 +172,7 @@ test "a damaged wall takes its round with it, and leaves the logbook" {
 test "a damaged choice of size is lost alone, and the painter is told" {
   tab = begin_the_tree()
   tab.click("Small bucket")
-  _ = damage(tab, `"small"`, `"smell"`)
+  _ = edit_save(tab, `"small"`, `"smell"`)
   tab.reload()
   expect tab.is_visible("Match the tree") and tab.is_visible("1 of 24 scoops")
   expect chosen_bucket(tab) == "Big bucket"
@@ -202,7 +182,7 @@ test "a damaged choice of size is lost alone, and the painter is told" {
 test "the entries that are kept still show their habits" {
   tab = open_tab("/")
   for letters in ["y", "bb", "bb"] { botch(tab, letters) }
-  _ = damage(tab, `"sun"`, `"nonsense"`)
+  _ = edit_save(tab, `"sun"`, `"nonsense"`)
   tab.reload()
   expect text_of(tab, "[data-fault=blue] .badge") == "Habit"
   expect tab.attribute(css("[data-fault=blue] .marks"), "aria-label") == "2 of the last 2"
@@ -210,7 +190,7 @@ test "the entries that are kept still show their habits" {
 
 test "an open tab loses nothing of its last good save, and doesn't say that it has" {
   tab = begin_the_tree()
-  damaged = damage(tab, `"number":0`, `"number":30`)
+  damaged = edit_save(tab, `"number":0`, `"number":30`)
   expect warnings(tab).size == 1 and not warnings(tab)[0].contains("lost")
   scoop(tab, "y")
   expect tab.stored(:local, "progress.unread") == damaged
@@ -234,7 +214,7 @@ test "tabs that have read no good save follow a damaged one, and then each other
 
 test "what was salvaged can be played on when nothing more can be saved" {
   tab = begin_the_tree()
-  damaged = damage(tab, `"patch":2`, `"patch":3`)
+  damaged = edit_save(tab, `"patch":2`, `"patch":3`)
   tab.reload()
   tab.set_storage_full(true)
   call(tab, "wwyyyyb")
@@ -244,7 +224,7 @@ test "what was salvaged can be played on when nothing more can be saved" {
 test "rounds whose numbers don't rise are numbered afresh, and the next one ends" {
   number = each("1", "9223372036854775807")
   tab = begin_the_tree()
-  _ = damage(tab, `"number":2`, "\"number\":{number}")
+  _ = edit_save(tab, `"number":2`, "\"number\":{number}")
   tab.reload()
   tab.click("Logbook")
   expect logbook_rounds(tab) == "Whale | 2 | Sun | 1"
@@ -260,7 +240,7 @@ test "rounds whose numbers don't rise are numbered afresh, and the next one ends
 test "damage to Ana's logbook costs Ben nothing, and she's warned by name" {
   tab = ana_and_ben()
   bens_screen = tab.screen()
-  _ = damage(tab, `"sun"`, `"nonsense"`)
+  _ = edit_save(tab, `"sun"`, `"nonsense"`)
   tab.click("Crew")
   tab.reload()
   expect tab.screen() == bens_screen
@@ -280,18 +260,18 @@ test "damage to Ana's logbook costs Ben nothing, and she's warned by name" {
 test "a painter whose text is cut off starts afresh alone, and only their own move replaces it" {
   tab = ana_and_ben()
   bens_screen = tab.screen()
-  cut_off = saved_text(tab)[..saved_text(tab).size / 2]
-  tab.store(:local, "progress", cut_off)
+  first_half = saved_text(tab)[..saved_text(tab).size / 2]
+  tab.store(:local, "progress", first_half)
   tab.reload()
   expect tab.screen() == bens_screen
   tab.click("Carry on")
   expect crew_of(tab) == ["Ana | No habit | 0 of 0 | 0 | 0", "Ben | No habit | 2 of 2 | 1 | 2"]
-  expect saved_text(tab) == cut_off
+  expect saved_text(tab) == first_half
 
   switch_to(tab, "Ana")
   expect warnings(tab)[0].starts_with("Ana's saved progress couldn't be read")
   scoop(tab, "y")
-  expect tab.stored(:local, "progress.unread") == cut_off
+  expect tab.stored(:local, "progress.unread") == first_half
 }
 
 test "whichever text is damaged or missing, Ben has all that he had unless it's his" {
@@ -369,8 +349,7 @@ test "however wild Ana's save is, the page opens for Ben and lists them both" {
 
 test "a painter whose name and progress are both damaged gets one warning" {
   tab = open_tab("/")
-  call(tab, "yyyyyr")
-  tab.click("Carry on")
+  match_harbor(tab, 1)
   tab.store(:local, "progress", "[]", is_heard: false)
   tab.store(:local, "name", "x", is_heard: false)
   tab.reload()
@@ -393,10 +372,10 @@ fn copies(tab: BrowserTab) -> (Text?, Text?) {
 test "both kinds of copy outlast starting over, and go with their painter" {
   tab = open_tab("/")
   scoop(tab, "yy")
-  newer = damage(tab, `"patch":0`, `"patch":0,"brush":3`)
+  newer = edit_save(tab, `"patch":0`, `"patch":0,"brush":3`)
   tab.reload()
   scoop(tab, "y")
-  damaged = saved_text(tab)[..saved_text(tab).size - 5]
+  damaged = cut_off(saved_text(tab))
   tab.store(:local, "progress", damaged)
   tab.reload()
   call(tab, "yyyyyr")
@@ -412,8 +391,8 @@ test "both kinds of copy outlast starting over, and go with their painter" {
 test "a tab that saw another page's save and then damage to it makes both copies of the damage" {
   tab = open_tab("/")
   call(tab, "yyyyyr")
-  _ = damage(tab, `"patch":0`, `"patch":0,"brush":3`)
-  damaged = damage(tab, `"patch":0`, `"patch";0`)
+  _ = edit_save(tab, `"patch":0`, `"patch":0,"brush":3`)
+  damaged = edit_save(tab, `"patch":0`, `"patch";0`)
   for label in each(["Carry on"][..], ["Logbook", "Start over", "Erase it all"][..]) {
     tab.click(label)
   }

@@ -22,9 +22,32 @@ pub fn call(tab: BrowserTab, letters: Str) {
   tab.click("It matches")
 }
 
+// The page's recipes for the Harbor's sun, whale, tree, boat, cloud and gull.
+pub const harbor_recipes = [
+  "yyyyyr", "wwwwwbb", "wwyyyyb", "wwwwwyyyr", "wwwwwwwrrb", "wwwwwwwbbbk",
+]
+
+// In a new browser, matches that many of the Harbor's patches, and carries on from each.
+pub fn match_harbor(tab: BrowserTab, patches: Int) {
+  for letters in harbor_recipes[..patches] {
+    call(tab, letters)
+    tab.click("Carry on")
+  }
+}
+
 pub fn saved_text(tab: BrowserTab) -> Text {
   tab.stored(:local, "progress") else panic("nothing was saved")
 }
+
+// Changes the first painter's saved progress, as another tab would, and returns the new text.
+pub fn edit_save(tab: BrowserTab, from: Str, to: Str) -> Text {
+  expect saved_text(tab).contains(from)
+  text = saved_text(tab).replace(from, to)
+  tab.store(:local, "progress", text)
+  text
+}
+
+pub fn cut_off(text: Str) -> Text { text[..text.size - 5] }
 
 pub fn all_stored(tab: BrowserTab) -> Map<Text, Text?> {
   Map.of(tab.stored_keys(:local), key => (copy key, tab.stored(:local, key)))
@@ -38,6 +61,11 @@ pub fn call_our_answer(tab: BrowserTab) {
 }
 
 pub fn text_of(tab: BrowserTab, selector: Str) -> Text { tab.texts(css(selector)).join(" | ") }
+
+// Every warning that's showing, whether of damage or of unsaved moves, without its buttons.
+pub fn warnings(tab: BrowserTab) -> List<Text> {
+  tab.texts(css("[data-kind=error]")).map(text => "{text.replace("×", "").cut_text("OK").0.trim()}")
+}
 
 pub fn chosen_bucket(tab: BrowserTab) -> Text { text_of(tab, ".size-picker [aria-pressed=true]") }
 

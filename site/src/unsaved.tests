@@ -4,7 +4,8 @@ import random
 import test_tabs { BrowserTab, css, open_tab }
 import ./drill/progress { Progress }
 import ./steps {
-  add_painter, all_stored, call, remove, rename, saved_text, scoop, switch_to, text_of,
+  add_painter, all_stored, call, cut_off, match_harbor, remove, rename, saved_text, scoop,
+  switch_to, text_of, warnings,
 }
 
 with test_tabs
@@ -13,11 +14,9 @@ fn warning_for(name: Str) -> Text {
   "{name}'s moves couldn't be saved on this device. They can save to a file from Crew."
 }
 
-// The warnings of unsaved moves that are showing, without their buttons.
-fn warnings(tab: BrowserTab) -> List<Text> {
-  tab.texts(css(".toast", showing: "couldn't be saved"))
-    .map(text => "{text.cut_text("OK").0.trim()}")
-    .sorted()
+// It leaves out warnings of damage.
+fn unsaved_warnings(tab: BrowserTab) -> List<Text> {
+  warnings(tab).filter(text => text.contains("couldn't be saved")).sorted()
 }
 
 test "each painter is warned by name, once, until a save of theirs has worked" {
@@ -25,21 +24,21 @@ test "each painter is warned by name, once, until a save of theirs has worked" {
   add_painter(tab, "Ben")
   tab.set_storage_full(true)
   scoop(tab, "y")
-  expect warnings(tab) == [warning_for("Ben")]
+  expect unsaved_warnings(tab) == [warning_for("Ben")]
   tab.click(each("OK", "Dismiss"))
   scoop(tab, "y")
-  expect warnings(tab).is_empty()
+  expect unsaved_warnings(tab).is_empty()
   switch_to(tab, "Painter 1")
-  expect warnings(tab).is_empty()
+  expect unsaved_warnings(tab).is_empty()
   scoop(tab, "y")
-  expect warnings(tab) == [warning_for("Painter 1")]
+  expect unsaved_warnings(tab) == [warning_for("Painter 1")]
 
   tab.set_storage_full(false)
   scoop(tab, "y")
-  expect warnings(tab).is_empty()
+  expect unsaved_warnings(tab).is_empty()
   tab.set_storage_full(true)
   scoop(tab, "y")
-  expect warnings(tab) == [warning_for("Painter 1")]
+  expect unsaved_warnings(tab) == [warning_for("Painter 1")]
 
   tab.set_storage_full(false)
   scoop(tab, "r")
@@ -91,7 +90,7 @@ test "whatever two tabs do, just the painters whose moves were refused are warne
 
     for at, each_tab in tabs {
       warned = [0, 1, 2].filter(painter => told[at][painter] == :showing)
-      expect warnings(each_tab) == warned.map(painter => warning_for(names[painter]))
+      expect unsaved_warnings(each_tab) == warned.map(painter => warning_for(names[painter]))
     }
   }
 }
@@ -106,7 +105,7 @@ test "a save that the tab didn't hear of still counts as one that worked" {
   if each(false, true) { tab.click("OK") }
   tab.store(:local, "progress", one_yellow, is_heard: false)
   scoop(tab, "w")
-  expect warnings(tab) == [warning_for("Painter 1")]
+  expect unsaved_warnings(tab) == [warning_for("Painter 1")]
 }
 
 test "a warning follows its painter's name, and goes with them" {
@@ -118,9 +117,9 @@ test "a warning follows its painter's name, and goes with them" {
   if is_dismissed { tab.click("OK") }
   tab.set_storage_full(false)
   rename(tab, "Ben", "Benny")
-  expect warnings(tab) == if is_dismissed { [] } else { [warning_for("Benny")] }
+  expect unsaved_warnings(tab) == if is_dismissed { [] } else { [warning_for("Benny")] }
   remove(tab, "Benny")
-  expect warnings(tab).is_empty()
+  expect unsaved_warnings(tab).is_empty()
 }
 
 // How many characters of keys and values Chromium keeps for a site.
@@ -135,8 +134,6 @@ fn leave_room(tab: BrowserTab, room: Int) {
 
 fn free_storage(tab: BrowserTab) { tab.store(:local, "filler", none) }
 
-fn cut_off(text: Str) -> Text { text[..text.size - 5] }
-
 test "a damaged save stays in its place until there's room for its copy" {
   tab = open_tab("/")
   call(tab, "yyyyyr")
@@ -146,11 +143,11 @@ test "a damaged save stays in its place until there's room for its copy" {
   tab.reload()
   scoop(tab, "y")
   expect tab.is_visible("1 of 24 scoops") and saved_text(tab) == damaged
-  expect warnings(tab) == [warning_for("Painter 1")]
+  expect unsaved_warnings(tab) == [warning_for("Painter 1")]
 
   free_storage(tab)
   scoop(tab, "y")
-  expect tab.stored(:local, "progress.unread") == damaged and warnings(tab).is_empty()
+  expect tab.stored(:local, "progress.unread") == damaged and unsaved_warnings(tab).is_empty()
   tab.reload()
   expect text_of(tab, `[aria-label="Add yellow"] .count`) == "2" and tab.count(css(".toast")) == 0
 }
@@ -158,8 +155,7 @@ test "a damaged save stays in its place until there's room for its copy" {
 test "however much room is left, no move loses a damaged save, and none goes unsaved in silence" {
   set_time_limit(120s)
   tab = open_tab("/")
-  call(tab, "yyyyyr")
-  tab.click("Carry on")
+  match_harbor(tab, 1)
   sound = saved_text(tab)
   damaged = each(cut_off(sound), sound.replace(`"sun"`, `"nonsense"`), "[]")
   copy_size = "progress.unread".size + damaged.size
@@ -175,11 +171,11 @@ test "however much room is left, no move loses a damaged save, and none goes uns
       is_copied = tab.stored(:local, "progress.unread") == damaged
       is_replaced = saved_text(tab) != damaged
       expect is_copied == (room >= copy_size) and (is_copied or not is_replaced)
-      expect warnings(tab) == if is_replaced { [] } else { [warning_for("Painter 1")] }
+      expect unsaved_warnings(tab) == if is_replaced { [] } else { [warning_for("Painter 1")] }
 
       free_storage(tab)
       tab.press("b")
-      expect tab.stored(:local, "progress.unread") == damaged and warnings(tab).is_empty()
+      expect tab.stored(:local, "progress.unread") == damaged and unsaved_warnings(tab).is_empty()
       expect saved_text(tab).contains(`"added":["red","blue"]`)
       tab.store(:local, "progress.unread", none)
     }
@@ -202,7 +198,7 @@ test "starting over and removing a painter need no room for a damaged save's cop
     expect saved_text(tab) == json.encode(Progress())
   }
 
-  expect warnings(tab).is_empty() and tab.stored(:local, "progress.unread") is none
+  expect unsaved_warnings(tab).is_empty() and tab.stored(:local, "progress.unread") is none
 }
 
 test "a new name that can't be stored is refused, until there's room" {
@@ -224,7 +220,7 @@ test "another tab's move replaces moves that couldn't be saved, and their warnin
   (first, second) = (open_tab("/"), open_tab("/"))
   for tab in [first, second] { tab.set_storage_full(true) }
   call(first, "yyyyyr")
-  expect first.is_visible("It's a match!") and warnings(first) == [warning_for("Painter 1")]
+  expect first.is_visible("It's a match!") and unsaved_warnings(first) == [warning_for("Painter 1")]
 
   for tab in [first, second] { tab.set_storage_full(false) }
   scoop(second, "w")

@@ -1,30 +1,14 @@
 import ../murals/mural { all_patches }
 import ../paint/recipe { Recipe }
+import ./playing { botch, call_answer, call_with, solve }
 import ./wall { WallNumber, wall_count }
-
-fn Progress.call_with(edit self, added: Recipe) {
-  for can in added.scoops() { @play(:scoop(can)) }
-  @play(:call)
-}
-
-fn Progress.solve(edit self) {
-  @call_with(@round.job.answer)
-  expect @round.stage == :matched
-  @play(:next)
-}
-
-fn Progress.botch(edit self, added: Recipe) {
-  @call_with(added)
-  @play(:leave)
-  @play(:next)
-}
 
 test "a flawless painter gets through every wall with no rescue, and the logbook stays short" {
   var progress = Progress()
   for number in 0..wall_count * 6 {
     expect progress.wall.number == number / 6 and progress.patch == number % 6
     expect progress.round.job.fault is none
-    progress.solve()
+    solve(edit progress)
   }
 
   expect history.rounds_played(progress.log) == 180 and progress.log[0].number == 81
@@ -33,13 +17,13 @@ test "a flawless painter gets through every wall with no rescue, and the logbook
 test "a habit brings rescues between fresh mixes, until it's cured" {
   (habit, bucket) = each((Fault.blue, Recipe { blue: 2 }), (Fault.black, Recipe { black: 2 }))
   var progress = Progress()
-  progress.botch(bucket)
-  progress.botch(bucket)
+  botch(edit progress, bucket)
+  botch(edit progress, bucket)
 
   var dealt = List<Fault?>()
   for _ in 0..6 {
     dealt.push(progress.round.job.fault)
-    progress.solve()
+    solve(edit progress)
   }
 
   expect dealt == [some(habit), none, some(habit), none, none, none]
@@ -47,8 +31,8 @@ test "a habit brings rescues between fresh mixes, until it's cured" {
 
 test "a painter who mixes dark against cream and light against navy is drilled on surrounds" {
   var progress = Progress()
-  progress.botch(Recipe { yellow: 2, red: 1 })
-  progress.botch(Recipe { white: 6, blue: 1 })
+  botch(edit progress, Recipe { yellow: 2, red: 1 })
+  botch(edit progress, Recipe { white: 6, blue: 1 })
   expect progress.round.job.fault == some(:surround)
 }
 
@@ -58,7 +42,7 @@ test "practice goes on to second coats when no bare patch suits the fault" {
     progress.play(:practice(:black))
     expect progress.round.job.fault == some(:black)
       and progress.wall_now().coats[progress.patch] is none
-    progress.call_with(progress.round.job.answer)
+    call_answer(edit progress)
   }
 
   expect progress.wall.number == 0 and progress.log.size == 7
@@ -66,7 +50,7 @@ test "practice goes on to second coats when no bare patch suits the fault" {
 
 test "a round that's over takes no more moves, and is logged once" {
   var progress = Progress()
-  progress.call_with(progress.round.job.answer)
+  call_answer(edit progress)
   finished = copy progress
   progress.play(each(Move.call, Move.dump, Move.leave, Move.scoop(:red)))
   expect progress == finished and progress.log.size == 1
@@ -74,7 +58,7 @@ test "a round that's over takes no more moves, and is logged once" {
 
 test "a patch can't be skipped" {
   var progress = Progress()
-  progress.call_with(Recipe { white: 1 })
+  call_with(edit progress, Recipe { white: 1 })
   progress.play(:dump)
   begun = copy progress
   progress.play(each(Move.next, Move.practice(:blue)))
@@ -87,7 +71,7 @@ fn Progress.practice_black(edit self, times: Int) -> List<Int> {
   for _ in 0..times {
     @play(:practice(:black))
     patches.push(@patch)
-    @call_with(@round.job.answer)
+    call_answer(edit self)
   }
 
   patches
@@ -97,18 +81,18 @@ test "painted patches take turns for a second coat" {
   var progress = Progress()
   expect progress.practice_black(6) == [4, 5, 4, 5, 4, 5]
   progress.play(:next)
-  while progress.wall.number == 0 { progress.solve() }
+  while progress.wall.number == 0 { solve(edit progress) }
   expect progress.practice_black(10) == [2, 3, 4, 5, 2, 3, 4, 5, 2, 3]
 }
 
 test "second coats still take turns with fresh mixes between them" {
   var progress = Progress()
-  while progress.wall.number < 3 { progress.botch(Recipe { black: 4 }) }
+  while progress.wall.number < 3 { botch(edit progress, Recipe { black: 4 }) }
 
   var patches = List<Int>()
   while progress.wall.number == 3 {
     patches.push(progress.patch)
-    progress.botch(Recipe { black: 4 })
+    botch(edit progress, Recipe { black: 4 })
   }
 
   expect patches == [4, 0, 5, 1, 4, 2, 5, 3]
@@ -124,7 +108,7 @@ test "asking again for a rescue moves it to another patch, whether bare or paint
 }
 
 fn Progress.end_rescue(edit self, is_matched: Bool) {
-  @call_with(if is_matched { @round.job.answer } else { Recipe { black: 1 } })
+  if is_matched { call_answer(edit self) } else { call_with(edit self, Recipe { black: 1 }) }
   @play(:leave)
   expect @round.stage == if is_matched { :matched } else { :left }
 }
@@ -151,14 +135,14 @@ test "a second coat replaces the first, unless it's a seam and the first is a ma
 test "a habit outlasts more failed rescues than the logbook lists" {
   set_time_limit(120s)
   var progress = Progress()
-  for _ in 0..2 { progress.botch(Recipe { blue: 2 }) }
+  for _ in 0..2 { botch(edit progress, Recipe { blue: 2 }) }
 
   // Dealing is slow, so each round is this same rescue again.
   progress.play(:practice(each(Fault.blue, Fault.surround)))
   rescue = copy progress.round
   for _ in 0..105 {
     progress.round = copy rescue
-    progress.call_with(Recipe { black: 3 })
+    call_with(edit progress, Recipe { black: 3 })
     progress.play(:leave)
     expect habits.record(progress.log, :blue) == [true, true]
   }
@@ -168,11 +152,11 @@ test "a habit outlasts more failed rescues than the logbook lists" {
 
 test "the round after the billionth numbers the logbook afresh" {
   var progress = Progress()
-  progress.solve()
+  solve(edit progress)
   progress.log[0].number = 999_999_999
-  progress.solve()
+  solve(edit progress)
   expect progress.log.map(entry => entry.number) == [999_999_999, 1_000_000_000]
-  progress.solve()
+  solve(edit progress)
   expect progress.log.map(entry => entry.number) == [1, 2, 3]
 }
 
@@ -199,7 +183,7 @@ test "a painter with the small bucket can do every fresh mix and every rescue on
     done.add((progress.wall.number, progress.round.job.fault))
     expect progress.round.room() == 16 - progress.round.job.start.total()
     expect progress.round.room() >= progress.round.job.answer.total() + 2
-    progress.solve()
+    solve(edit progress)
   }
 }
 
@@ -218,7 +202,7 @@ test "on any wall, an untouched rescue can still be done after its size changes"
       == (before.start.total() + before.answer.total() + 2 <= size.scoops)
 
     var finished = copy progress
-    finished.solve()
+    solve(edit finished)
   }
 }
 
@@ -256,7 +240,7 @@ test "once a round has begun, a change of size waits for the next bucket" {
   progress.play(:choose(chosen))
   expect progress == Progress { ..before, choice: chosen } and progress.round.job.size == held
 
-  progress.botch(Recipe { black: 1 })
+  botch(edit progress, Recipe { black: 1 })
   expect progress.round.job.size == chosen and progress.round.job.fault is none
 }
 
@@ -265,8 +249,8 @@ test "the same scoops get the same verdicts, slips and habits in both sizes" {
   var big = Progress(), small = Progress()
   small.play(:choose(:small))
   for _ in 0..2 {
-    big.botch(mix)
-    small.botch(mix)
+    botch(edit big, mix)
+    botch(edit small, mix)
   }
 
   expect small.log == big.log and small.round.job.fault == big.round.job.fault

@@ -1,19 +1,13 @@
 import ./job { Job }
+import ./playing { call_answer, solve }
 
 // The sun and the whale are matched, and the tree's bucket has one white.
-fn sample() -> Progress {
+fn sample(choice: BucketSize? = none) -> Progress {
   var progress = Progress()
-  for _ in 0..2 { progress = solved(progress, then_next: true) }
+  if choice is some(size) { progress.play(:choose(size)) }
+  for _ in 0..2 { solve(edit progress) }
   progress.play(:scoop(:white))
   progress
-}
-
-fn solved(take progress: Progress, then_next: Bool) -> Progress {
-  var after = progress
-  for can in after.round.job.answer.scoops() { after.play(:scoop(can)) }
-  after.play(:call)
-  if then_next { after.play(:next) }
-  after
 }
 
 // Damages just the first place that has the sound text.
@@ -83,7 +77,8 @@ test "a round that's unsound or doesn't fit gives way to a fresh mix on the firs
 
 test "a round that's lost from a finished wall gives way to the next wall" {
   var progress = Progress()
-  for patch in 0..6 { progress = solved(progress, then_next: patch < 5) }
+  for _ in 0..5 { solve(edit progress) }
+  call_answer(edit progress)
   kept = salvaged(progress, `"matched"`, `"left"`).progress
   expect kept.wall == Wall { number: 1 } and kept.patch == 0 and kept.round.is_untouched()
   expect kept.log == progress.log
@@ -136,7 +131,7 @@ test "numbers are kept if they strictly rise within 1 to a billion, and otherwis
   // The next round ends, and its save opens whole.
   var after = kept.progress
   after.play(:dump)
-  after = solved(after, then_next: false)
+  call_answer(edit after)
   expect after.log.map(entry => entry.motif) == [:sun, :whale, :tree]
   expect json.try_decode<Progress>(json.encode(after)) == after
 }
@@ -146,17 +141,8 @@ test "a bad number on an entry that's dropped leaves the others' numbers alone" 
   expect not kept.is_renumbered and kept.progress.log.map(entry => entry.number) == [2]
 }
 
-// The sample's painter, who has the small bucket in hand with one white in it.
-fn small_sample() -> Progress {
-  var progress = Progress()
-  progress.play(:choose(:small))
-  for _ in 0..2 { progress = solved(progress, then_next: true) }
-  progress.play(:scoop(:white))
-  progress
-}
-
 test "a choice that can't be read is lost alone, and the bucket in hand keeps its size" {
-  progress = small_sample()
+  progress = sample(choice: :small)
   Salvage { progress: kept, losses, is_renumbered } =
     salvaged(progress, `"choice":"small"`, each(`"choice":"tiny"`, `"choice":16`))
   expect not is_renumbered and losses == [:choice] and kept.chosen_size() == :big
@@ -171,7 +157,7 @@ test "the choice outlasts damage to any other part, and the next bucket has that
     (`"added":[`, `"added":[` + `"red",`.repeat(16), [Loss.round]),
   )
 
-  kept = salvaged(small_sample(), sound, damaged)
+  kept = salvaged(sample(choice: :small), sound, damaged)
   expect kept.losses == lost
   expect kept.progress.chosen_size() == :small and kept.progress.round.job.size == :small
 }

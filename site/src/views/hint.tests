@@ -3,7 +3,7 @@ import random
 import test_tabs { open_tab }
 import ../drill/progress { Move, Progress }
 import ../paint/pigment { Can }
-import ../steps { call, scoop, text_of }
+import ../steps { call, saved_text, scoop, text_of }
 
 with test_tabs
 
@@ -35,7 +35,7 @@ test "a hint says when a bucket is past saving" {
 test "a tab that catches up on several moves at once drops its hint" {
   tab = open_tab("/")
   call(tab, "yyyr")
-  nearly_right = tab.stored(:local, "progress") else panic("nothing was saved")
+  nearly_right = saved_text(tab)
   tab.click("Dump it")
   call(tab, "kkbb")
   tab.click("Hint")

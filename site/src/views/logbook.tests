@@ -1,6 +1,8 @@
 import json
 import test_tabs { BrowserTab, css, open_tab }
-import ../drill/progress { Move, Progress }
+import ../drill/playing
+import ../drill/progress { Progress }
+import ../paint/recipe { Recipe }
 import ../steps { botch, call, scoop, text_of }
 
 with test_tabs
@@ -56,14 +58,11 @@ test "with an empty logbook, only a painter who has chosen or holds the small bu
 test "the logbook lists a hundred rounds, though a habit rests on older ones" {
   set_time_limit(120s)
   var progress = Progress()
-  for _ in 0..2 {
-    for move in [Move.scoop(:blue), :scoop(:blue), :call, :leave, :next] { progress.play(move) }
-  }
-
+  for _ in 0..2 { playing.botch(edit progress, Recipe { blue: 2 }) }
   for _ in 0..100 {
-    for move in [Move.practice(:blue), :scoop(:black), :scoop(:black), :call, :leave] {
-      progress.play(move)
-    }
+    progress.play(:practice(:blue))
+    playing.call_with(edit progress, Recipe { black: 2 })
+    progress.play(:leave)
   }
 
   tab = open_tab("/")

@@ -1,5 +1,6 @@
 import json
 import test_tabs { BoundingBox, BrowserTab, css, open_tab }
+import ../drill/playing { solve }
 import ../drill/progress { Progress }
 import ../murals/tracing { Edge, edges_of, outline_of }
 import ../steps { call, fill_of }
@@ -31,12 +32,7 @@ test "the painter can step closer and back" with test_tabs {
 
 fn open_wall(number: Int) -> BrowserTab {
   var veteran = Progress()
-  while veteran.wall.number < number {
-    for can in veteran.round.job.answer.scoops() { veteran.play(:scoop(can)) }
-    veteran.play(:call)
-    veteran.play(:next)
-  }
-
+  while veteran.wall.number < number { solve(edit veteran) }
   tab = open_tab("/")
   tab.store(:local, "progress", json.encode(veteran))
   tab

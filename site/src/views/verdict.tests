@@ -1,5 +1,5 @@
 import test_tabs { BrowserTab, css, open_tab, wait }
-import ../steps { call, fill_of, scoop, text_of }
+import ../steps { call, fill_of, match_harbor, scoop, text_of }
 
 with test_tabs
 
@@ -72,11 +72,7 @@ test "leaving the seam explains itself" {
 
 test "a seam that's left on a matched patch gives the match back, and is logged as a seam" {
   tab = open_tab("/")
-  for letters in ["yyyyyr", "wwwwwbb", "wwyyyyb", "wwwwwyyyr", "wwwwwwwrrb"] {
-    call(tab, letters)
-    tab.click("Carry on")
-  }
-
+  match_harbor(tab, 5)
   sun = "[data-motif=sun] .today"
   first_coat = fill_of(tab, sun)
   for label in ["Habits", "Rescue a fooled painter's bucket"] { tab.click(label) }
@@ -102,11 +98,7 @@ test "a seam that's left on a matched patch gives the match back, and is logged 
 
 test "a gray on the gull isn't called too blue, when blue is what it lacks" {
   tab = open_tab("/")
-  for letters in ["yyyyyr", "wwwwwbb", "wwyyyyb", "wwwwwyyyr", "wwwwwwwrrb"] {
-    call(tab, letters)
-    tab.click("Carry on")
-  }
-
+  match_harbor(tab, 5)
   call(tab, "wwwwwk")
   expect text_of(tab, ".headline > *")
     == "Too dull and too light | 5.7 points off. A match is within 2.5."
