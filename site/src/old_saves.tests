@@ -1,6 +1,7 @@
-// A save that no longer loads costs a painter everything, and `stet accept` takes `:same` on trust.
-// So these tests hold the page to what it has already saved. If one fails, don't edit a save or a
-// checksum to fit: undo the change, or give the saved type an upgrade.
+// A save that no longer loads whole counts as damaged, and its painter loses the parts that don't.
+// `stet accept` takes `:same` on trust, so these tests hold the page to what it has already saved.
+// If one fails, don't edit a save or a checksum to fit: undo the change, or give the saved type an
+// upgrade.
 import crc
 import json
 import test_tabs { BrowserTab, css, open_tab }
@@ -141,7 +142,7 @@ test "that rescue gives way to one that fits the small bucket" with test_tabs {
   expect tab.is_visible("It's a match!")
 }
 
-// Those saves are on six patches out of 180. The rest of these tests cover what any other save is
+// Those saves are on seven patches out of 180. The rest of these tests cover what any other save is
 // checked against as it loads: its patch, the colors of its buckets, and its rescue's fault.
 
 fn targets_of(mural: Int) -> List<Target> {

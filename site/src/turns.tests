@@ -1,10 +1,21 @@
 // Several tabs on one crew.
 import test_tabs { BrowserTab, css, open_tab }
 import ./steps {
-  add_painter, all_stored, ana_and_ben, botch, crew_of, remove, rename, scoop, switch_to, text_of,
+  add_painter, all_stored, ana_and_ben, botch, call, crew_of, remove, rename, scoop, switch_to,
+  text_of,
 }
 
 with test_tabs
+
+test "two tabs share one bucket, and lose none of each other's scoops" {
+  (first, second) = (open_tab("/"), open_tab("/"))
+  scoop(first, "yyy")
+  scoop(second, "r")
+  call(first, "yy")
+  expect second.is_visible("It's a match!")
+  second.click("Carry on")
+  expect first.is_visible("Match the whale")
+}
 
 test "a switch in one tab doesn't change whose bucket another scoops into" {
   first = ana_and_ben()

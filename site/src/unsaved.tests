@@ -1,11 +1,11 @@
-// What painters are told when the browser won't save their moves.
+// What painters can do, and what they're told, when the browser has no room to save.
 import json
 import random
 import test_tabs { BrowserTab, css, open_tab }
 import ./drill/progress { Progress }
 import ./steps {
-  add_painter, all_stored, call, cut_off, match_harbor, remove, rename, saved_text, scoop,
-  switch_to, text_of, warnings,
+  add_painter, all_stored, botch, call, cut_off, edit_save, match_harbor, remove, rename,
+  saved_text, scoop, switch_to, text_of, warnings,
 }
 
 with test_tabs
@@ -17,6 +17,51 @@ fn warning_for(name: Str) -> Text {
 // It leaves out warnings of damage.
 fn unsaved_warnings(tab: BrowserTab) -> List<Text> {
   warnings(tab).filter(text => text.contains("couldn't be saved")).sorted()
+}
+
+test "the drill goes on when nothing more can be saved" {
+  tab = open_tab("/")
+  scoop(tab, "y")
+  tab.set_storage_full(true)
+  call(tab, "yyyyr")
+  expect tab.is_visible("It's a match!")
+  expect tab.count(css(".toast"), showing: "Painter 1's moves couldn't be saved on this device.")
+    == 1
+
+  tab.set_storage_full(false)
+  tab.click("Carry on")
+  expect tab.count(css(".toast")) == 0
+  tab.reload()
+  expect tab.is_visible("Match the whale")
+}
+
+test "when nothing more can be saved, painters keep their moves, and nobody is added" {
+  tab = open_tab("/")
+  add_painter(tab, "Ben")
+  tab.set_storage_full(true)
+  botch(tab, "y")
+  switch_to(tab, "Painter 1")
+  scoop(tab, "rr")
+  add_painter(tab, "Cy")
+  expect text_of(tab, ".refusal") == "This browser wouldn't save that. It may be out of room."
+  expect text_of(tab, ".name") == "Painter 1 | Ben"
+  switch_to(tab, "Ben")
+  expect tab.is_visible("Match the whale") and tab.is_visible("0 of 24 scoops")
+}
+
+test "a new name that can't be stored is refused, until there's room" {
+  tab = open_tab("/")
+  add_painter(tab, "Ben")
+  tab.set_storage_full(true)
+  rename(tab, "Ben", "Benny")
+  expect text_of(tab, ".refusal") == "This browser wouldn't save that. It may be out of room."
+  tab.click("Cancel")
+  expect text_of(tab, ".name") == "Painter 1 | Ben"
+
+  tab.set_storage_full(false)
+  rename(tab, "Ben", "Benny")
+  tab.reload()
+  expect text_of(tab, ".turn") == "Benny's turn"
 }
 
 test "each painter is warned by name, once, until a save of theirs has worked" {
@@ -122,6 +167,31 @@ test "a warning follows its painter's name, and goes with them" {
   expect unsaved_warnings(tab).is_empty()
 }
 
+test "another tab's move replaces moves that couldn't be saved, and their warning goes" {
+  (first, second) = (open_tab("/"), open_tab("/"))
+  for tab in [first, second] { tab.set_storage_full(true) }
+  call(first, "yyyyyr")
+  expect first.is_visible("It's a match!") and unsaved_warnings(first) == [warning_for("Painter 1")]
+
+  for tab in [first, second] { tab.set_storage_full(false) }
+  scoop(second, "w")
+  expect first.is_visible("Match the sun") and first.is_visible("1 of 24 scoops")
+  expect first.count(css(".toast")) == 0
+  first.click("Logbook")
+  expect first.is_visible("Finish a patch, and it will be written here.")
+}
+
+test "what was salvaged can be played on when nothing more can be saved" {
+  tab = open_tab("/")
+  match_harbor(tab, 2)
+  scoop(tab, "w")
+  damaged = edit_save(tab, `"patch":2`, `"patch":3`)
+  tab.reload()
+  tab.set_storage_full(true)
+  call(tab, "wwyyyyb")
+  expect tab.is_visible("It's a match!") and saved_text(tab) == damaged
+}
+
 // How many characters of keys and values Chromium keeps for a site.
 const quota = 5 * 1024 * 1024
 
@@ -199,33 +269,4 @@ test "starting over and removing a painter need no room for a damaged save's cop
   }
 
   expect unsaved_warnings(tab).is_empty() and tab.stored(:local, "progress.unread") is none
-}
-
-test "a new name that can't be stored is refused, until there's room" {
-  tab = open_tab("/")
-  add_painter(tab, "Ben")
-  tab.set_storage_full(true)
-  rename(tab, "Ben", "Benny")
-  expect text_of(tab, ".refusal") == "This browser wouldn't save that. It may be out of room."
-  tab.click("Cancel")
-  expect text_of(tab, ".name") == "Painter 1 | Ben"
-
-  tab.set_storage_full(false)
-  rename(tab, "Ben", "Benny")
-  tab.reload()
-  expect text_of(tab, ".turn") == "Benny's turn"
-}
-
-test "another tab's move replaces moves that couldn't be saved, and their warning goes" {
-  (first, second) = (open_tab("/"), open_tab("/"))
-  for tab in [first, second] { tab.set_storage_full(true) }
-  call(first, "yyyyyr")
-  expect first.is_visible("It's a match!") and unsaved_warnings(first) == [warning_for("Painter 1")]
-
-  for tab in [first, second] { tab.set_storage_full(false) }
-  scoop(second, "w")
-  expect first.is_visible("Match the sun") and first.is_visible("1 of 24 scoops")
-  expect first.count(css(".toast")) == 0
-  first.click("Logbook")
-  expect first.is_visible("Finish a patch, and it will be written here.")
 }

@@ -33,7 +33,7 @@ test "the logbook lists each round, with the latest first" {
   ]
 }
 
-test "starting over asks first, and then erases everything" {
+test "starting over asks first, and then erases the painter's progress" {
   tab = open_tab("/")
   botch(tab, "bb")
   tab.click("Logbook")

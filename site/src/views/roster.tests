@@ -1,7 +1,6 @@
 import test_tabs { css, open_tab }
 import ../steps {
-  add_painter, all_stored, ana_and_ben, botch, call, crew_of, remove, rename, scoop, switch_to,
-  text_of,
+  add_painter, all_stored, ana_and_ben, call, crew_of, remove, rename, scoop, switch_to, text_of,
 }
 
 with test_tabs
@@ -81,20 +80,6 @@ test "twelve painters stay in the order that they were added, and a thirteenth i
   tab.reload()
   tab.click("Crew")
   expect tab.texts(css(".name")).join("") == "Painter 1KJIHGFEDCBA"
-}
-
-test "when nothing more can be saved, painters keep their moves, and nobody is added" {
-  tab = open_tab("/")
-  add_painter(tab, "Ben")
-  tab.set_storage_full(true)
-  botch(tab, "y")
-  switch_to(tab, "Painter 1")
-  scoop(tab, "rr")
-  add_painter(tab, "Cy")
-  expect text_of(tab, ".refusal") == "This browser wouldn't save that. It may be out of room."
-  expect text_of(tab, ".name") == "Painter 1 | Ben"
-  switch_to(tab, "Ben")
-  expect tab.is_visible("Match the whale") and tab.is_visible("0 of 24 scoops")
 }
 
 test "a painter can change their own capitals, but not take another's name" {
