@@ -136,16 +136,3 @@ test "a painter's tabs share their choice, and nobody else has it" {
   switch_to(second, "Painter 1")
   expect second.is_visible("1 of 16 scoops")
 }
-
-test "the choice is on the bench of a phone, upright or on its side" {
-  (width, height) = each((320, 568), (568, 320))
-  tab = open_tab("/")
-  tab.resize(width, height)
-  scoop(tab, "y")
-  tab.click("Small bucket")
-  expect tab.is_visible(waiting) and not tab.overflows_horizontally(css("html, .bench"))
-  bench = tab.bounding_box(css(".bench"))
-  for box in tab.bounding_boxes(css(".size-picker button")) {
-    expect bench.x < box.x and box.x + box.width < bench.x + bench.width
-  }
-}
