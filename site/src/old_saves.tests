@@ -154,7 +154,7 @@ fn targets_of(mural: Int) -> List<Target> {
 
 fn buckets(fewest: Int, most: Int) -> List<Recipe> {
   var found = List<Recipe>()
-  for size in fewest..=most { found += recipes_of(size) }
+  for total in fewest..=most { found += recipes_of(total) }
 
   found
 }

@@ -3,19 +3,22 @@ import json { Json }
 import random
 import ../paint/fix { is_fix, recipes_of }
 import ../paint/pigment { Can }
-import ../paint/recipe { BucketSize, Recipe, capacity, tally }
+import ../paint/recipe { BucketSize, Recipe, big_capacity }
 import ./fault { Fault }
 import ./target { Target }
 
 // A rescue bucket of either size has from a quarter to half of what the big one holds, and is off
 // by enough points to see plainly.
-const fewest_scoops = capacity / 4
-const most_scoops = capacity / 2
+const fewest_scoops = big_capacity / 4
+const most_scoops = big_capacity / 2
 const smallest_miss = 5.0
 const largest_miss = 14.0
 
 // A rescue leaves this much room for the painter's own slips.
 const spare_scoops = 2
+
+// The most paint that a rescue and its fix can come to, which is in the big bucket.
+const full_batch = big_capacity - spare_scoops
 
 // `start` is what's in the bucket when it's handed over, and `answer` is what the page would add.
 // A rescue has the fault that it drills, and a fresh mix has none.
@@ -181,8 +184,7 @@ table overdone_paint(fault: Fault) -> Can? {
 pub fn plainly_suits(target: Target, drilled: Fault) -> Bool {
   claim if result { suits_both_sizes(target, drilled) }
 
-  (scoops, size) = (target.recipe.scoops(), capacity - spare_scoops)
-  whole = tally(List.filled_by(size, at => scoops[(2 * at + 1) * scoops.size / (2 * size)]))
+  whole = target.recipe.scaled_to(full_batch)
   target.accepts(whole) and recipes_of(fewest_scoops).any(start => {
     is_part_of(start, whole)
       and smallest_miss <= start.color().points_from(target.color()) <= largest_miss
@@ -191,19 +193,23 @@ pub fn plainly_suits(target: Target, drilled: Fault) -> Bool {
   })
 }
 
+// The buckets that a rescue is drawn from. Each is part of a full batch that matches, which is a
+// quick way to leave out the hopeless ones. It's the big bucket's batch for both sizes, so they
+// draw from the same list, and answer_for then says whether a fix fits the size in hand. Another
+// batch would change which rescues are dealt.
 fn spoiled_buckets(target: Target, drilled: Fault) -> List<Recipe> {
   claim every start: Recipe { result.has(start) == is_spoiled(start, target, drilled) }
 
   wanted = target.color()
-  matching = recipes_of(capacity - spare_scoops).filter(mix => mix.color().matches(wanted))
+  matching = recipes_of(full_batch).filter(mix => mix.color().matches(wanted))
 
   var spoiled = List<Recipe>()
-  for size in fewest_scoops..=most_scoops {
+  for total in fewest_scoops..=most_scoops {
     invariant every start: Recipe {
-      spoiled.has(start) == (start.total() < size and is_spoiled(start, target, drilled))
+      spoiled.has(start) == (start.total() < total and is_spoiled(start, target, drilled))
     }
 
-    spoiled += recipes_of(size).filter(start => {
+    spoiled += recipes_of(total).filter(start => {
       smallest_miss <= start.color().points_from(wanted) <= largest_miss
         and matching.any(whole => is_part_of(start, whole))
         and drilled.shows_in(start, target)

@@ -1,10 +1,10 @@
 import ../paint/color { Color }
 import ../paint/miss { Miss }
-import ../paint/recipe { Recipe, capacity }
+import ../paint/recipe { Recipe, big_capacity }
 
 // A target's recipe takes at most half of the big bucket, so even the small one has room to make up
 // for a mistake.
-pub const largest_batch = capacity / 2
+pub const largest_batch = big_capacity / 2
 
 // Yesterday's paint, and the color that lies round it on the wall. A target has no color but its
 // recipe's, so there's no way to set one that can't be mixed.

@@ -50,8 +50,8 @@ fn varied(original: Target, seed: Int) -> Target {
   var rng = random.new(seed)
   var scoops = original.recipe.cans()
   pool = original.recipe.scoops()
-  size = min(pool.size + rng.between(-2, 3), largest_batch)
-  for _ in scoops.size..size { scoops.push(pool[rng.below(pool.size)]) }
+  total = min(pool.size + rng.between(-2, 3), largest_batch)
+  for _ in scoops.size..total { scoops.push(pool[rng.below(pool.size)]) }
 
   Target { ..original, recipe: tally(scoops) }
 }

@@ -57,16 +57,16 @@ fn leaves_out(more: Recipe, without: Can?) -> Bool {
 }
 
 // Every recipe that has just this many scoops.
-pub fn recipes_of(size: Scoops) -> List<Recipe> {
-  claim every other: Recipe { result.has(other) == (other.total() == size) }
+pub fn recipes_of(total: Scoops) -> List<Recipe> {
+  claim every other: Recipe { result.has(other) == (other.total() == total) }
 
   var found = List<Recipe>()
-  for white in 0..=size {
-    for yellow in 0..=size - white {
-      for red in 0..=size - white - yellow {
-        rest = size - white - yellow - red
+  for white in 0..=total {
+    for yellow in 0..=total - white {
+      for red in 0..=total - white - yellow {
+        rest = total - white - yellow - red
         for blue in 0..=rest {
-          invariant has_all_before(found, size, white, yellow, red, blue)
+          invariant has_all_before(found, total, white, yellow, red, blue)
 
           found.push(Recipe { white, yellow, red, blue, black: rest - blue })
         }
@@ -77,10 +77,10 @@ pub fn recipes_of(size: Scoops) -> List<Recipe> {
   found
 }
 
-// Whether `found` has just the recipes of this size that sort before these four counts.
+// Whether `found` has just the recipes with this total that sort before these four counts.
 spec fn has_all_before(
   found: [Recipe],
-  size: Int,
+  total: Int,
   white: Int,
   yellow: Int,
   red: Int,
@@ -88,7 +88,7 @@ spec fn has_all_before(
 ) -> Bool {
   every other: Recipe {
     found.has(other)
-      == (other.total() == size
+      == (other.total() == total
         and (other.white, other.yellow, other.red, other.blue) < (white, yellow, red, blue))
   }
 }

@@ -4,12 +4,12 @@ import ./color { Color }
 import ./pigment { Can }
 
 // How many scoops the big bucket holds.
-pub const capacity = 24
+pub const big_capacity = 24
 
-pub type Scoops = Int where 0 <= it <= capacity
+pub type Scoops = Int where 0 <= it <= big_capacity
 
 pub table BucketSize | scoops: Scoops {
-  big                | capacity
+  big                | big_capacity
   small              | 16
 }
 
@@ -21,7 +21,7 @@ pub data Recipe {
   red: Scoops = 0,
   blue: Scoops = 0,
   black: Scoops = 0,
-} where white + yellow + red + blue + black <= capacity
+} where white + yellow + red + blue + black <= big_capacity
 
 pub fn Recipe.total(self) -> Scoops { @white + @yellow + @red + @blue + @black }
 
@@ -44,7 +44,7 @@ pub fn Recipe.scoops(self) -> List<Can> {
 
 pub fn Recipe.color(self) -> Color { pigment.blend(can => F64(@scoops_of(can))) }
 
-pub fn Recipe.has_room_for(self, more: Recipe) -> Bool { @total() + more.total() <= capacity }
+pub fn Recipe.has_room_for(self, more: Recipe) -> Bool { @total() + more.total() <= big_capacity }
 
 pub fn Recipe.plus(self, more: Recipe) -> Recipe {
   require @has_room_for(more)
@@ -61,9 +61,20 @@ pub fn Recipe.plus(self, more: Recipe) -> Recipe {
   }
 }
 
+// About the same shares of each paint, in this many scoops. It lays out `total` batches, sorted by
+// paint, cuts that row into `total` equal lengths, and takes the middle scoop of each.
+pub fn Recipe.scaled_to(self, total: Scoops) -> Recipe {
+  require @total() > 0
+  claim result.total() == total
+
+  row = @scoops().flat_map(can => List.filled(total, can))
+  length = Int(@total())
+  tally(List.filled_by(total, cut => row[cut * length + length / 2]))
+}
+
 // The recipe that these scoops add up to.
 pub fn tally(scoops: [Can]) -> Recipe {
-  require scoops.size <= capacity
+  require scoops.size <= big_capacity
   claim every can: Can { result.scoops_of(can) == scoops.count(scoop => scoop == can) }
   claim result.total() == scoops.size
 
@@ -77,6 +88,6 @@ pub fn tally(scoops: [Can]) -> Recipe {
 }
 
 pub proof fn order_never_changes_the_color(start: Recipe, scoops: [Can], shuffled: [Can]) {
-  require is_permutation(scoops, shuffled), start.total() + scoops.size <= capacity
+  require is_permutation(scoops, shuffled), start.total() + scoops.size <= big_capacity
   claim start.plus(tally(scoops)).color() == start.plus(tally(shuffled)).color()
 }

@@ -20,6 +20,16 @@ test "an empty bucket doesn't match even the darkest paint" {
 }
 
 test "a double batch has the same color" (scoops: List<Can>) {
-  batch = tally(scoops[..min(scoops.size, capacity / 2)])
+  batch = tally(scoops[..min(scoops.size, big_capacity / 2)])
   expect batch.plus(batch).color() == batch.color()
+}
+
+test "a recipe is scaled to the nearest whole scoops" {
+  expect Recipe { yellow: 5, red: 1 }.scaled_to(12) == Recipe { yellow: 10, red: 2 }
+  expect Recipe { white: 2, yellow: 4, blue: 1 }.scaled_to(22)
+    == Recipe { white: 6, yellow: 13, blue: 3 }
+
+  // Each paint's share is 5.5 scoops, which would come to 20 or 24 if each were rounded alone.
+  expect Recipe { white: 1, yellow: 1, red: 1, blue: 1 }.scaled_to(22)
+    == Recipe { white: 5, yellow: 6, red: 5, blue: 6 }
 }

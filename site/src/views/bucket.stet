@@ -5,7 +5,7 @@ import ../drill/round { Round }
 pub view Bucket(round: Round, children: view()) {
   live mix = round.mix()
   live scoops = round.job.start.scoops() + round.added
-  live capacity = round.job.size.scoops
+  live capacity_in_hand = round.job.size.scoops
 
   <div class="stand">
     <svg class="bucket" viewBox="0 0 300 216" role="img" aria-label="Your bucket">
@@ -37,7 +37,7 @@ pub view Bucket(round: Round, children: view()) {
   </div>
   <div class="fullness">
     <div class="slots" aria-hidden="true">
-      for at in 0..@capacity {
+      for at in 0..@capacity_in_hand {
         if @scoops.get(at) is some(can) {
           <i class="filled swatch" style.color="{can.color().rgb()}"></i>
         } else {
@@ -45,6 +45,6 @@ pub view Bucket(round: Round, children: view()) {
         }
       }
     </div>
-    <output class="ink">"{@mix.total()} of {@capacity} scoops"</output>
+    <output class="ink">"{@mix.total()} of {@capacity_in_hand} scoops"</output>
   </div>
 }
