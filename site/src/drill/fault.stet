@@ -1,11 +1,8 @@
 // The three faults that the page looks for in a bucket that missed.
-import ../paint/color { Color }
+import ../paint/color { Color, bench_gray }
 import ../paint/pigment { Can }
 import ../paint/recipe { Recipe }
 import ./target { Target }
-
-// The gray of the bench, against which the painter sees the bucket.
-pub const bench = Color { lightness: 720, a: 0, b: 0 }
 
 // A miss of more points than this is too large to blame on a trick of the eye.
 const strongest_illusion = 12.0
@@ -14,6 +11,13 @@ const strongest_illusion = 12.0
 const least_alignment = 0.707
 
 pub type Fault = blue | black | surround
+
+// The can that a fault is about, if it's about one.
+pub table overdone_paint(fault: Fault) -> Can? {
+  :blue     => some(:blue)
+  :black    => some(:black)
+  :surround => none
+}
 
 pub fn Fault.shows_in(self, mix: Recipe, target: Target) -> Bool {
   // A recipe that passes is never held against the painter, whatever is in it.
@@ -41,11 +45,8 @@ pub fn Fault.shows_in(self, mix: Recipe, target: Target) -> Bool {
   claim if self == :surround and result { is_small and goes_with_push(mix.color(), target, 49) }
 
   if target.accepts(mix) { return false }
-  match self {
-    :blue => most_overdone(mix, target) == some(:blue)
-    :black => most_overdone(mix, target) == some(:black)
-    :surround => follows_illusion(mix.color(), target)
-  }
+  can = overdone_paint(self) else return follows_illusion(mix.color(), target)
+  most_overdone(mix, target) == some(can)
 }
 
 pub fn faults_in(mix: Recipe, target: Target) -> List<Fault> {
@@ -111,11 +112,14 @@ fn follows_illusion(mix: Color, target: Target) -> Bool {
   claim if is_small and goes_with_push(mix, target, 50) { result }
 
   (wanted, around) = (target.color(), target.surround)
-  along = (mix.lightness - wanted.lightness) * (bench.lightness - around.lightness)
-    + (mix.a - wanted.a) * (bench.a - around.a)
-    + (mix.b - wanted.b) * (bench.b - around.b)
-  lengths = F64(mix.squared_distance(wanted) * bench.squared_distance(around)).sqrt()
-  proof compare_by_squares(along, mix.squared_distance(wanted) * bench.squared_distance(around))
+  along = (mix.lightness - wanted.lightness) * (bench_gray.lightness - around.lightness)
+    + (mix.a - wanted.a) * (bench_gray.a - around.a)
+    + (mix.b - wanted.b) * (bench_gray.b - around.b)
+  lengths = F64(mix.squared_distance(wanted) * bench_gray.squared_distance(around)).sqrt()
+  proof compare_by_squares(
+    along,
+    mix.squared_distance(wanted) * bench_gray.squared_distance(around),
+  )
 
   F64(along) > least_alignment * lengths and mix.points_from(wanted) <= strongest_illusion
 }
@@ -159,9 +163,9 @@ spec fn is_the_worst_excess(mix: Recipe, target: Target, can: Can) -> Bool {
 spec fn goes_with_push(mix: Color, target: Target, percent: Int) -> Bool {
   (wanted, around) = (target.color(), target.surround)
   miss = (mix.lightness - wanted.lightness, mix.a - wanted.a, mix.b - wanted.b)
-  push = (bench.lightness - around.lightness, bench.a - around.a, bench.b - around.b)
+  push = (bench_gray.lightness - around.lightness, bench_gray.a - around.a, bench_gray.b - around.b)
   along = miss.0 * push.0 + miss.1 * push.1 + miss.2 * push.2
-  is_narrow(along, mix.squared_distance(wanted) * bench.squared_distance(around), percent)
+  is_narrow(along, mix.squared_distance(wanted) * bench_gray.squared_distance(around), percent)
 }
 
 spec fn is_narrow(along: Int, squared_lengths: Int, percent: Int) -> Bool {

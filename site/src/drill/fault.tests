@@ -1,7 +1,7 @@
 const night = Color { lightness: 250, a: 0, b: 0 }
 const snow = Color { lightness: 970, a: 0, b: 0 }
 
-const green = Target { recipe: Recipe { white: 2, yellow: 4, blue: 1 }, surround: bench }
+const green = Target { recipe: Recipe { white: 2, yellow: 4, blue: 1 }, surround: bench_gray }
 const stone = Recipe { white: 4, black: 1 }
 
 test "the paint that spoiled the mix gets the blame" {
@@ -30,8 +30,8 @@ test "a dark surround explains a light mix, and a light one a dark mix" {
 }
 
 test "a blue surround explains a yellow mix, and a green one a red mix" {
-  on_blue = Target { recipe: stone, surround: Color { ..bench, b: -120 } }
-  on_green = Target { recipe: stone, surround: Color { ..bench, a: -120 } }
+  on_blue = Target { recipe: stone, surround: Color { ..bench_gray, b: -120 } }
+  on_green = Target { recipe: stone, surround: Color { ..bench_gray, a: -120 } }
   yellower = Recipe { white: 8, yellow: 1, black: 2 }
   redder = Recipe { white: 6, red: 1, black: 1 }
   expect faults_in(yellower, on_blue) == [:surround] and faults_in(redder, on_blue).is_empty()
@@ -40,7 +40,7 @@ test "a blue surround explains a yellow mix, and a green one a red mix" {
 
 test "the surround isn't blamed for a wild miss, or when it's the bench's own gray" {
   expect faults_in(Recipe { white: 1 }, Target { recipe: stone, surround: night }).is_empty()
-  expect faults_in(Recipe { white: 7, black: 1 }, Target { recipe: stone, surround: bench })
+  expect faults_in(Recipe { white: 7, black: 1 }, Target { recipe: stone, surround: bench_gray })
     .is_empty()
 }
 

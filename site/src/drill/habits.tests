@@ -1,10 +1,10 @@
+import ../paint/color { bench_gray }
 import ../paint/recipe { Recipe }
-import ./fault { bench }
 import ./target { Target }
 
 fn fresh(slips: [Fault]) -> Entry {
   red = Recipe { red: 1 }
-  target = Target { recipe: red, surround: bench }
+  target = Target { recipe: red, surround: bench_gray }
   Entry {
     number: 1,
     motif: :sun,

@@ -4,7 +4,7 @@ import random
 import ../paint/fix { is_fix, recipes_of }
 import ../paint/pigment { Can }
 import ../paint/recipe { BucketSize, Recipe, big_capacity }
-import ./fault { Fault }
+import ./fault { Fault, overdone_paint }
 import ./target { Target }
 
 // A rescue bucket of either size has from a quarter to half of what the big one holds, and is off
@@ -140,9 +140,11 @@ spec fn is_spoiled(start: Recipe, target: Target, drilled: Fault) -> Bool {
   6 <= start.total() <= 12
     and 5.0 <= start.color().points_from(target.color()) <= 14.0
     and drilled.shows_in(start, target)
-    and any whole: Recipe {
-      whole.total() == 22 and is_part_of(start, whole) and target.accepts(whole)
-    }
+    and is_part_of_a_match(start, target)
+}
+
+spec fn is_part_of_a_match(start: Recipe, target: Target) -> Bool {
+  any whole: Recipe { whole.total() == 22 and is_part_of(start, whole) and target.accepts(whole) }
 }
 
 // Whether adding `more` makes a match with two scoops to spare, and adds none of the paint that
@@ -172,12 +174,6 @@ fn answer_for(start: Recipe, target: Target, drilled: Fault, size: BucketSize) -
   if start.total() + more.total() + spare_scoops <= size.scoops { more } else { none }
 }
 
-table overdone_paint(fault: Fault) -> Can? {
-  :blue     => some(:blue)
-  :black    => some(:black)
-  :surround => none
-}
-
 // A search that's quick enough for the build to make on every wall. It tries only the smallest
 // parts of the target's own recipe, scaled up, so it can miss a rescue that Job.rescue would find.
 // A rescue that fits the small bucket fits the big one too.
@@ -202,6 +198,9 @@ fn spoiled_buckets(target: Target, drilled: Fault) -> List<Recipe> {
 
   wanted = target.color()
   matching = recipes_of(full_batch).filter(mix => mix.color().matches(wanted))
+  prove every start: Recipe {
+    matching.any(whole => is_part_of(start, whole)) == is_part_of_a_match(start, target)
+  }
 
   var spoiled = List<Recipe>()
   for total in fewest_scoops..=most_scoops {

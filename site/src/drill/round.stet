@@ -3,7 +3,7 @@ import json { Json }
 import ../paint/miss { Miss }
 import ../paint/pigment { Can }
 import ../paint/recipe { Recipe, tally }
-import ./fault { Fault, faults_in }
+import ./fault { Fault, faults_in, overdone_paint }
 import ./job { Job }
 
 // After a call that `missed`, the painter can go back to mixing, or have the coat `left` as it is.
@@ -187,10 +187,9 @@ fn Round.faults_behind_call(self, mix: Recipe) -> List<Fault> {
 
   shown = faults_in(mix, @job.target)
   drilled = @job.fault else return shown
-  is_their_doing = match drilled {
-    :blue => mix.blue > @job.start.blue
-    :black => mix.black > @job.start.black
-    :surround => true
+  is_their_doing = match overdone_paint(drilled) {
+    some(can) => mix.scoops_of(can) > @job.start.scoops_of(can)
+    none => true
   }
 
   if is_their_doing and shown.has(drilled) { [drilled] } else { [] }
@@ -206,7 +205,7 @@ fn Round.faults_behind_dump(self, mix: Recipe) -> List<Fault> {
 }
 
 // Whoever scoops the page's answer into the bucket that they were handed, in any order, has a
-// match.
+// match. The page never calls this. It's here to state that claim, and the tests use it too.
 pub fn played(job: Job, scoops: [Can]) -> Round {
   require 1 <= scoops.size <= job.size.scoops - job.start.total()
   claim if tally(scoops) == job.answer { result.stage == :matched }

@@ -1,8 +1,7 @@
-import ../paint/color { Color }
-import ./fault { bench }
+import ../paint/color { Color, bench_gray }
 import ./target { Target }
 
-const leaf = Target { recipe: Recipe { yellow: 3, blue: 1 }, surround: bench }
+const leaf = Target { recipe: Recipe { yellow: 3, blue: 1 }, surround: bench_gray }
 
 fn Round.scoop_all(edit self, scoops: [Can]) {
   for can in scoops { @scoop(can) }

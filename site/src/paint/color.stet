@@ -3,10 +3,12 @@ import colors
 
 // Two colors match if they're no farther apart than this. Side by side, that's a seam that you have
 // to look for.
-pub const tolerance = 25
+const tolerance = 25
 
 // The page shows distances in points, of which there are 100 from black to white.
 pub const units_per_point = 10.0
+
+pub const tolerance_in_points = F64(tolerance) / units_per_point
 
 // A color with less strength than this, which is one point, is a gray.
 const faintest_color = 10
@@ -17,6 +19,9 @@ pub type Tint = Int where -500 <= it <= 500
 // A place in Oklab, where equal distances look about equally different. `a` runs from green to red,
 // and `b` from blue to yellow. They're whole thousandths, so that comparing colors is exact.
 pub data Color { lightness: Lightness, a: Tint, b: Tint }
+
+// The gray of the bench, against which the painter sees the bucket.
+pub const bench_gray = Color { lightness: 720, a: 0, b: 0 }
 
 // The color of a surface that reflects these shares of red, green and blue light. The numbers are
 // those of Björn Ottosson's definition of Oklab.

@@ -1,10 +1,10 @@
 // The gray bench, with the bucket, the cans and the painter's choices.
 import icons { Icon }
 import widgets/shortcuts { KeyCaps }
-import ../drill/fault { bench }
 import ../drill/progress { Progress }
 import ../drill/round { Round }
 import ../keys { call_key, key_for }
+import ../paint/color { bench_gray }
 import ../paint/pigment { Can }
 import ../painter { play }
 import ./bucket { Bucket }
@@ -18,7 +18,7 @@ pub view Bench(progress: Progress) {
     class="bench light"
     aria-label="Bench"
     tabindex="-1"
-    style.background-color="{bench.rgb()}"
+    style.background-color="{bench_gray.rgb()}"
   >
     <Bucket round={round}>
       if round.stage == :missed { <BriefVerdict round={round}/> }

@@ -1,10 +1,9 @@
 // Draws a wall.
-import ../drill/fault { bench }
 import ../drill/target { Target }
 import ../drill/wall { Wall }
 import ../murals/motif { Motif }
 import ../murals/mural { Patch, PatchNumber, Stroke, height, width }
-import ../paint/color { Color }
+import ../paint/color { Color, bench_gray }
 
 const close_zoom = 2.4
 
@@ -51,7 +50,15 @@ fn close_up(patch: Patch) -> (F64, F64) {
 // The card gives the patch the same surround as the bucket, which takes the illusion away.
 view Tape(has_card: Bool) {
   if has_card {
-    <rect class="gray-card" x="-76" y="-76" width="152" height="152" rx="3" fill="{bench.rgb()}"/>
+    <rect
+      class="gray-card"
+      x="-76"
+      y="-76"
+      width="152"
+      height="152"
+      rx="3"
+      fill="{bench_gray.rgb()}"
+    />
   } else {
     for turn in [0, 90, 180, 270] {
       <path class="tape" d="M-59-59h22v5h-17v17h-5Z" transform="rotate({turn})"/>

@@ -1,7 +1,7 @@
 // A chart of how far off the bucket was after each scoop, so that a painter can see which scoop
 // did the damage, or that they passed a match and kept going.
 import ../drill/round { Round }
-import ../paint/color { tolerance, units_per_point }
+import ../paint/color { tolerance_in_points }
 
 const width = 330.0
 const floor = 72.0
@@ -14,7 +14,7 @@ pub view Trail(round: Round) {
   step = (width - 50.0) / F64(trail.size)
   dots =
     List.filled_by(trail.size, at => (50.0 + step * (F64(at) + 0.5), height_of(trail[at].points())))
-  band = height_of(F64(tolerance) / units_per_point)
+  band = height_of(tolerance_in_points)
 
   <figure>
     <figcaption>"How far off you were, scoop by scoop"</figcaption>

@@ -3,7 +3,7 @@ import icons { Icon }
 import ../drill/fault { faults_in }
 import ../drill/progress { Progress }
 import ../drill/round { Round }
-import ../paint/color { tolerance, units_per_point }
+import ../paint/color { tolerance_in_points }
 import ../paint/miss { Miss, Part }
 import ../painter { play }
 import ./gauge { Gauge }
@@ -24,7 +24,7 @@ pub view Verdict(progress: Progress, on.carry_on) {
     <div class="headline">
       <h3>{headline(round, latest)}</h3>
       <p class="muted">
-        "{latest.points_text()} points off. A match is within {F64(tolerance) / units_per_point}."
+        "{latest.points_text()} points off. A match is within {tolerance_in_points}."
       </p>
     </div>
     if round.is_over() {
