@@ -1,4 +1,5 @@
 @import "stet/look";
+@import "./true_colors.css";
 
 /* The page itself is nearly colorless, so that only the paint and the wall sway the eye. */
 @palette { color: #245dbc; gray: neutral; buttons: ink }
@@ -7,26 +8,6 @@
   --radius: 10px;
   --font-size: 15px;
   --font-heading: "Iowan Old Style", Charter, Georgia, serif;
-}
-
-/* Paint has to keep its color in a browser that recolors pages. `only` turns down a forced dark
-   mode, but Chromium ignores it on a device that's set to light. There it darkens pale backgrounds,
-   lightens dark text, and takes an svg of up to 64px each way for an icon, which it recolors. */
-:root { color-scheme: light dark only; }
-.light { color-scheme: light only; }
-
-/* A dab of its own `color`. No browser recolors a border's image. */
-.swatch {
-  border-image: linear-gradient(currentcolor, currentcolor) 0 fill;
-  clip-path: inset(0 round 2px);
-  forced-color-adjust: none;
-}
-
-/* Text that's right on the bench's gray. The bench is dark only when that's forced, and the text is
-   then cut from a background, which stays dark. */
-.ink {
-  background: light-dark(transparent, currentcolor) text;
-  -webkit-text-fill-color: light-dark(currentcolor, transparent);
 }
 
 html, body { background: var(--muted); }
@@ -67,7 +48,6 @@ html, body { background: var(--muted); }
   height: 1.5rem;
   border-radius: 50%;
   background: linear-gradient(90deg, #ec6828 50%, #f49a3c 50%);
-  forced-color-adjust: none;
 }
 
 .sheet {

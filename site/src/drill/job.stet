@@ -144,7 +144,9 @@ spec fn is_spoiled(start: Recipe, target: Target, drilled: Fault) -> Bool {
 }
 
 spec fn is_part_of_a_match(start: Recipe, target: Target) -> Bool {
-  any whole: Recipe { whole.total() == 22 and is_part_of(start, whole) and target.accepts(whole) }
+  any whole: Recipe {
+    whole.total() == 22 and is_part_of(start, whole) and target.accepts(whole)
+  }
 }
 
 // Whether adding `more` makes a match with two scoops to spare, and adds none of the paint that

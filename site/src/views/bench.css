@@ -5,7 +5,6 @@
   border-radius: var(--radius);
   color: #161616;
   outline: none;
-  forced-color-adjust: none;
 }
 
 .cans { display: grid; grid-template-columns: repeat(5, 1fr); gap: 0.25rem; }
@@ -24,18 +23,7 @@
   user-select: none;
 }
 
-/* The padding takes no room. It keeps a forced dark mode from taking the can for an icon. */
-.can svg {
-  box-sizing: content-box;
-  width: 100%;
-  max-width: 3.75rem;
-  height: auto;
-  margin-block: -20px;
-  padding-block: 20px;
-  clip-path: content-box;
-  transition: rotate 0.12s, translate 0.12s;
-}
-
+.can svg { width: 100%; max-width: 3.75rem; height: auto; transition: rotate 0.12s, translate 0.12s; }
 .can:enabled:hover { background: rgb(255 255 255 / 0.2); }
 .can:enabled:hover svg { translate: 0 -2px; }
 .can:enabled:active svg { rotate: -10deg; }

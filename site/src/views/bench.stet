@@ -1,4 +1,5 @@
-// The gray bench, with the bucket, the cans and the painter's choices.
+// The gray bench, with the bucket, the cans and the painter's choices. site/true_colors.css
+// says how paint and text on it keep their colors.
 import icons { Icon }
 import widgets/shortcuts { KeyCaps }
 import ../drill/progress { Progress }
@@ -15,7 +16,7 @@ pub view Bench(progress: Progress) {
   round = progress.round
 
   <section
-    class="bench light"
+    class="bench light own-colors"
     aria-label="Bench"
     tabindex="-1"
     style.background-color="{bench_gray.rgb()}"
@@ -56,7 +57,7 @@ view CanButton(can: Can, scoops: Int, is_open: Bool) {
     disabled={not is_open}
     on.click={play(:scoop(can))}
   >
-    <svg viewBox="0 0 60 62" aria-hidden="true">
+    <svg class="padded-tall" viewBox="0 0 60 62" aria-hidden="true">
       <path class="tin" d="M4 13V50C4 63 56 63 56 50V13Z"/>
       <ellipse class="tin" cx="30" cy="13" rx="26" ry="11"/>
       <ellipse cx="30" cy="13" rx="22" ry="8" fill="{paint}"/>
@@ -65,8 +66,8 @@ view CanButton(can: Can, scoops: Int, is_open: Bool) {
         fill="{paint}"
       />
     </svg>
-    <span class="ink">{can.label}</span>
-    <span class="key ink" aria-hidden="true"><KeyCaps keys={key_for(can)}/></span>
+    <span>{can.label}</span>
+    <span class="key" aria-hidden="true"><KeyCaps keys={key_for(can)}/></span>
     if scoops > 0 { <span class="count">"{scoops}"</span> }
   </button>
 }

@@ -45,6 +45,6 @@ pub view Bucket(round: Round, children: view()) {
         }
       }
     </div>
-    <output class="ink">"{@mix.total()} of {@capacity_in_hand} scoops"</output>
+    <output>"{@mix.total()} of {@capacity_in_hand} scoops"</output>
   </div>
 }

@@ -3,22 +3,11 @@
 .reading { font-size: 0.95rem; font-variant-numeric: tabular-nums; }
 .ends { color: var(--muted-foreground); font-size: 0.8rem; line-height: 1; }
 
-.track { position: relative; height: 1.1rem; isolation: isolate; forced-color-adjust: none; }
+.scale { position: relative; height: 1.1rem; isolation: isolate; }
+.track { --corners: 0.3rem; position: absolute; inset: 0; z-index: -1; }
+.scale::before, .scale i { position: absolute; top: 50%; translate: -50% -50%; }
 
-/* Like a swatch, the scale is a border's image. It's drawn here so that its corners can be cut. */
-.track::after {
-  content: "";
-  position: absolute;
-  inset: 0;
-  z-index: -1;
-  border-image-source: inherit;
-  border-image-slice: 0 fill;
-  clip-path: inset(0 round 0.3rem);
-}
-
-.track::before, .track i { position: absolute; top: 50%; translate: -50% -50%; }
-
-.track::before {
+.scale::before {
   content: "";
   left: 50%;
   width: 2px;

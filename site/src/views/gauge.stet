@@ -15,10 +15,11 @@ pub view Gauge(part: Part, miss: Miss, earlier: [Miss]) {
       <b>{part.label}</b>
       <span>{reading(part, miss)}</span>
     </p>
-    <div
-      class="track"
-      style.border-image-source="linear-gradient(90deg, {left}, {miss.target.rgb()}, {right})"
-    >
+    <div class="scale own-colors">
+      <div
+        class="track swatch"
+        style.border-image-source="linear-gradient(90deg, {left}, {miss.target.rgb()}, {right})"
+      ></div>
       for at, before in earlier key at {
         <i class="earlier" style.left="{percent_along(part, before)}%"></i>
       }

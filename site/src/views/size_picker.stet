@@ -11,11 +11,11 @@ pub view SizePicker(progress: Progress) {
     <div class="segmented" role="group" aria-label="Bucket size">
       for size in BucketSize.all {
         <button aria-pressed={size == chosen} on.click={play(:choose(size))}>
-          <span class.ink={size != chosen}>"{capitalized(size.name)} bucket"</span>
+          <span>"{capitalized(size.name)} bucket"</span>
         </button>
       }
     </div>
-    <p class="ink" role="status">
+    <p role="status">
       if chosen != progress.round.job.size { "The change comes with the next bucket." }
     </p>
   </div>

@@ -74,7 +74,7 @@ pub view BriefVerdict(round: Round) {
 
   <div class="brief">
     // A screen reader has already heard it from the notes.
-    <p class="ink" aria-hidden="true">{headline(round, round.job.target.miss(round.mix()))}</p>
+    <p aria-hidden="true">{headline(round, round.job.target.miss(round.mix()))}</p>
     <button class="small" on.click={go_to_verdict()}>
       "Gauges and Hint"
       <Icon name={icons.arrow_down}/>
