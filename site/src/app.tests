@@ -10,6 +10,28 @@ test "the page opens on six half-painted patches and an empty bucket" {
   expect tab.is_disabled("It matches") and tab.is_disabled("Dump it")
 }
 
+test "the first patch goes just as README.md shows" {
+  tab = open_tab("/")
+  expect tab.is_visible("Match the sun")
+  call(tab, "yr")
+  expect text_of(tab, ".headline > *")
+    == "Too dark, too red and too vivid | 7.9 points off. A match is within 2.5."
+  for (hint, letter) in [
+    ("A match is 2 scoops away. Try white.", "w"),
+    ("A match is 1 scoop away. Try yellow.", "y"),
+  ] {
+    tab.click("Hint")
+    expect text_of(tab, ".hint") == hint
+    scoop(tab, letter)
+  }
+
+  tab.click("It matches")
+  expect tab.is_visible("It's a match!") and tab.count(css(".trail circle")) == 4
+  expect text_of(tab, ".amounts") == "1 white, 2 yellow, 1 red | 5 yellow, 1 red"
+  tab.click("Carry on")
+  expect tab.is_visible("Match the whale")
+}
+
 test "every screen says whose turn it is" {
   tab = open_tab("/")
   for label in ["Habits", "Logbook", "Crew", "Wall"] {
